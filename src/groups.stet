@@ -1,0 +1,24 @@
+// A group is a subset of up to eight members, with one bit for each. So a group is also an index
+// into a table that has a row for every subset, and it comes after all of its own subsets there.
+
+pub const max_members = 8
+pub const count = 256
+
+pub type Member = Int where 0 <= it < max_members
+pub type Group = u8
+
+pub const nobody: Group = 0
+pub const everyone: Group = 255
+
+pub fn has(group: Group, member: Member) -> Bool { ((group >> member) & 1) == 1 }
+
+pub fn plus(group: Group, member: Member) -> Group { group | (u8(1) << member) }
+
+pub fn minus(group: Group, member: Member) -> Group { group & ~(u8(1) << member) }
+
+pub fn size(group: Group) -> Int { group.count_ones() }
+
+expect plus(plus(nobody, 0), 7) == 0b1000_0001
+expect minus(everyone, 7) == 0b0111_1111
+expect has(0b100, 2) and not has(0b100, 1)
+expect size(nobody) == 0 and size(everyone) == max_members

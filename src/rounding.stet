@@ -1,0 +1,37 @@
+// Rounds exact Shapley values to whole cents, without changing their total.
+import ./shapley { order_count }
+
+// Rounds every value down, and gives the spare cents to the values that lost the most. Of those
+// that lost the same, the earliest comes first. A cent is `order_count` units of `exact`.
+pub fn to_cents(exact: [Int]) -> List<Int> {
+  proved require exact.sum() % order_count == 0
+  claim result.size == exact.size
+  claim result.sum() * order_count == exact.sum()
+
+  // Each value moves by less than a cent, so one that's already whole stays as it is.
+  claim every i in 0..exact.size {
+    -order_count < exact[i] - result[i] * order_count < order_count
+  }
+
+  var cents = exact.map(value => value.floor_div(order_count))
+  var lost = exact.map(value => value.floor_mod(order_count))
+  prove every n in 0..=exact.size {
+    cents[..n].sum() * order_count + lost[..n].sum() == exact[..n].sum()
+  }
+
+  spare_cents = lost.sum() / order_count
+  for given in 0..spare_cents {
+    invariant cents.size == exact.size and lost.size == exact.size
+    invariant lost.sum() == (spare_cents - given) * order_count
+    invariant cents.sum() * order_count + lost.sum() == exact.sum()
+    invariant every i in 0..exact.size {
+      cents[i] * order_count + lost[i] == exact[i] and -order_count < lost[i] < order_count
+    }
+
+    next = lost.find_max_by(units => units) else panic("a spare cent was lost by some value")
+    cents[next] += 1
+    lost[next] -= order_count
+  }
+
+  cents
+}

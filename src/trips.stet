@@ -1,0 +1,130 @@
+// What the parents supply about one school run. Each number's range is checked here, where it comes
+// in. The upper limits are far above any real run's, and keep all the arithmetic exact in 64 bits.
+
+pub module
+
+import json { Json }
+import ./groups
+
+pub const max_families = groups.max_members
+
+// An amount in any currency that has cents.
+pub type Money = Decimal(2)
+pub type Cost = Money where 0 <= it <= 1_000_000_000
+
+// Distances can be in any unit, as long as the rate is for the same one.
+pub type Distance = Decimal(3) where 0 <= it <= 100_000
+pub type Rate = Decimal(4) where 0 <= it <= 100_000
+pub type Riders = Int where 0 <= it <= 10_000
+
+// The name of a family, a place or an extra. Names have to match exactly.
+pub type Name = Text where not it.is_blank(), "can't be blank"
+
+pub data Trip {
+  driver: Name,  // The family that drove and paid for everything. It needn't have riders.
+  start: Name,
+  pickup_order: List<Name>,  // Stops, each listed once. One where nobody gets in is skipped.
+  school: Name,
+  return_to: Name? = none,  // Where the car goes after school, if that drive is shared too.
+  running_costs: RunningCosts,
+  families: Families,
+  roads: List<Road>,
+}
+
+pub type Families = List<Family> where it.size <= max_families, "can't be more than eight"
+
+pub data RunningCosts { per_distance: Rate, per_rider: Cost = 0 }
+
+pub data Family { name: Name, stop: Name, riders: Riders, extras: List<Extra> = [] }
+
+// Something that the driver paid for on behalf of one family.
+pub data Extra { name: Name, cost: Cost }
+
+// The drive from one place to another. It serves for the way back too, unless that has its own
+// Road.
+pub data Road { from: Name, to: Name, distance: Distance, toll: Cost = 0 }
+
+pub Trip is Json
+
+// Why a trip can't be priced.
+pub type Problem =
+  | repeated_family(Text)
+  | unknown_driver(Text)
+  | repeated_stop(Text)
+  | not_picked_up(family: Text, stop: Text)
+  | unknown_place(Text)
+  | repeated_road(from: Text, to: Text)
+  | road_to_itself(Text)
+  | missing_road(from: Text, to: Text)
+
+pub Problem is Shown {
+  fn text(self) -> Text {
+    match self {
+      :repeated_family(name) => "two families are named \"{name}\""
+      :unknown_driver(name) => "the driver, \"{name}\", isn't one of the families"
+      :repeated_stop(stop) => "\"{stop}\" is in the pickup order twice"
+      :not_picked_up(family, stop) =>
+        "\"{family}\" has riders at \"{stop}\", which isn't in the pickup order"
+      :unknown_place(place) => "a road leads to \"{place}\", which isn't a place in this trip"
+      :repeated_road(from, to) => "the road from \"{from}\" to \"{to}\" is listed twice"
+      :road_to_itself(place) =>
+        "the road from \"{place}\" to itself can't have a distance or a toll"
+      :missing_road(from, to) => "the distance from \"{from}\" to \"{to}\" is missing"
+    }
+  }
+}
+
+// Refuses a trip whose parts don't agree. A missing road is only found as the routes are priced.
+internal fn Trip.check(self) fails Problem {
+  @check_families()
+  @check_pickup_order()
+  @check_roads()
+}
+
+fn Trip.check_families(self) fails Problem {
+  var names = Set<Text>()
+  for family in @families {
+    if not names.add(family.name) { fail :repeated_family(family.name) }
+  }
+
+  if not names.has(@driver) { fail :unknown_driver(@driver) }
+}
+
+fn Trip.check_pickup_order(self) fails Problem {
+  var stops = Set<Text>()
+  for stop in @pickup_order {
+    if not stops.add(stop) { fail :repeated_stop(stop) }
+  }
+
+  for family in @families {
+    if family.riders > 0 and not stops.has(family.stop) {
+      fail :not_picked_up(family.name, family.stop)
+    }
+  }
+}
+
+fn Trip.check_roads(self) fails Problem {
+  places = @places()
+  var listed = Set<(Text, Text)>()
+  for road in @roads {
+    // If a misspelled way back were ignored, it would silently get the price of the way there.
+    if not places.has(road.from) { fail :unknown_place(road.from) }
+    if not places.has(road.to) { fail :unknown_place(road.to) }
+    if not listed.add((road.from, road.to)) { fail :repeated_road(road.from, road.to) }
+
+    // A full table of distances has zeros down its diagonal, so those are accepted.
+    if road.from == road.to and (road.distance > 0 or road.toll > 0) {
+      fail :road_to_itself(road.from)
+    }
+  }
+}
+
+fn Trip.places(self) -> Set<Text> {
+  var places = Set<Text>()
+  places.add(@start)
+  places.add(@school)
+  if @return_to is some(place) { places.add(place) }
+  for stop in @pickup_order { places.add(stop) }
+  for family in @families { places.add(family.stop) }
+  places
+}

@@ -16,9 +16,15 @@ pub fn plus(group: Group, member: Member) -> Group { group | (u8(1) << member) }
 
 pub fn minus(group: Group, member: Member) -> Group { group & ~(u8(1) << member) }
 
+pub fn union(a: Group, b: Group) -> Group { a | b }
+
+pub fn includes(whole: Group, part: Group) -> Bool { (whole & part) == part }
+
 pub fn size(group: Group) -> Int { group.count_ones() }
 
 expect plus(plus(nobody, 0), 7) == 0b1000_0001
 expect minus(everyone, 7) == 0b0111_1111
 expect has(0b100, 2) and not has(0b100, 1)
 expect size(nobody) == 0 and size(everyone) == max_members
+expect union(0b011, 0b110) == 0b111
+expect includes(0b101, 0b100) and not includes(0b101, 0b110)

@@ -13,7 +13,8 @@ pub type Money = Decimal(2)
 pub type Cost = Money where 0 <= it <= 1_000_000_000
 
 // Distances can be in any unit, as long as the rate is for the same one.
-pub type Distance = Decimal(3) where 0 <= it <= 100_000
+pub type Length = Decimal(3)
+pub type Distance = Length where 0 <= it <= 100_000
 pub type Rate = Decimal(4) where 0 <= it <= 100_000
 pub type Riders = Int where 0 <= it <= 10_000
 

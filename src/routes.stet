@@ -1,0 +1,96 @@
+// Prices the run for every group of families. The trip has to have passed its `check`.
+import ./groups { Group, Member }
+import ./shapley { Price }
+import ./trips { Length, Money, Name, Problem, Road, Trip }
+
+// A distance times a rate, with the decimal places of both.
+type ExactCost = Decimal(7)
+
+// What one route costs. `price` includes `tolls`.
+pub data Fare { distance: Length, price: Price, tolls: Price }
+
+const no_drive = Fare { distance: 0, price: 0, tolls: 0 }
+
+// Some of the stops where riders get in, with a bit for each one's position among them.
+type StopSet = Group
+
+// Returns the places that the car really goes to, in order. There are none if nobody rides.
+pub fn driven(trip: Trip) -> List<Name> {
+  stops = stops_with_riders(trip)
+  if stops.is_empty() { [] } else { route(trip, stops, groups.everyone) }
+}
+
+// Returns the fare for each group, whose members are positions in `trip.families`.
+pub fn fares_by_group(trip: Trip) -> List<Fare> fails Problem {
+  stops = stops_with_riders(trip)
+  if stops.is_empty() { return List.filled(groups.count, no_drive) }
+
+  roads = Map.of(trip.roads, road => ((road.from, road.to), road))
+  direct = List.filled_by(groups.count, set => fare(trip, roads, route(trip, stops, StopSet(set))))
+  homes = List.filled_by(groups.max_members, member => home(trip, stops, member))
+  List.filled_by(groups.count, group => cheapest(direct, stops_needed(homes, Group(group))))
+}
+
+fn stops_with_riders(trip: Trip) -> List<Name> {
+  trip.pickup_order.filter(
+    stop => trip.families.any(family => family.riders > 0 and family.stop == stop)
+  )
+}
+
+// Returns the stop that a member needs, as a set, which is empty if they have nobody in the car.
+fn home(trip: Trip, stops: [Name], member: Member) -> StopSet {
+  family = trip.families.get(member) else return groups.nobody
+  if family.riders == 0 { return groups.nobody }
+  position = stops.find(family.stop) else panic("a checked trip picks up every rider")
+  groups.plus(groups.nobody, position)
+}
+
+fn stops_needed(homes: [StopSet], group: Group) -> StopSet {
+  var needed = groups.nobody
+  for member in 0..groups.max_members {
+    if groups.has(group, member) { needed = groups.union(needed, homes[member]) }
+  }
+
+  needed
+}
+
+// Returns the lowest fare of any route that makes the needed stops. That's usually the direct one,
+// but going past another stop may avoid a toll. Without this, a family could lower a group's price
+// by joining it, and so be paid to ride.
+fn cheapest(direct: [Fare], needed: StopSet) -> Fare {
+  if needed == groups.nobody { return no_drive }
+  var best = direct[needed]
+  for set, other in direct {
+    if groups.includes(StopSet(set), needed) and other.price < best.price { best = other }
+  }
+
+  best
+}
+
+// Returns the places on the run that makes only the chosen stops. None comes twice in a row.
+fn route(trip: Trip, stops: [Name], chosen: StopSet) -> List<Name> {
+  var places: List<Name> = [trip.start]
+  for position, stop in stops {
+    if groups.has(chosen, position) { places.push(stop) }
+  }
+
+  places.push(trip.school)
+  if trip.return_to is some(place) { places.push(place) }
+  places.dedup()
+  places
+}
+
+// The running cost is rounded once for the whole route, and half a cent goes up.
+fn fare(trip: Trip, roads: Map<(Name, Name), Road>, places: [Name]) -> Fare fails Problem {
+  var distance: Length = 0, tolls: Money = 0
+  for leg in 1..places.size {
+    (from, to) = (places[leg - 1], places[leg])
+    road = roads.get((from, to)) else roads.get((to, from)) else fail :missing_road(from, to)
+    distance += road.distance
+    tolls += road.toll
+  }
+
+  exact = ExactCost.units(distance.units * trip.running_costs.per_distance.units)
+  running = Money.from_decimal(exact, :half_up) else panic("fewer places always fit")
+  Fare { distance, price: (running + tolls).units, tolls: tolls.units }
+}

@@ -36,10 +36,11 @@ pub type Families = List<Family> where it.size <= max_families, "can't be more t
 
 pub data RunningCosts { per_distance: Rate, per_rider: Cost = 0 }
 
-pub data Family { name: Name, stop: Name, riders: Riders, extras: List<Extra> = [] }
+pub data Family { name: Name, stop: Name, riders: Riders, extras: Extras = [] }
 
 // Something that the driver paid for on behalf of one family.
 pub data Extra { name: Name, cost: Cost }
+pub type Extras = List<Extra> where it.size <= 1_000_000
 
 // The drive from one place to another. It serves for the way back too, unless that has its own
 // Road.

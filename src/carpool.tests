@@ -1,0 +1,89 @@
+import ./samples { family, road, village }
+
+fn totals(trip: Trip) -> List<Money> { settle(trip).shares.map(share => share.total) }
+
+test "the family at the far end pays for its detour, and the rest is split" {
+  settlement = settle(village())
+  expect settlement.route == ["Elm", "Farm", "Oak", "School"]
+  expect settlement.distance == 18 and settlement.cost == 9
+  expect totals(village()) == [1, 1, 7]
+}
+
+test "the driver gets the others' shares, and who drove changes nobody's share" {
+  for (driver, dues) in [("Ito", [0, 1, 7]), ("Berg", [1, 1, 0])] {
+    trip = Trip { ..village(), driver }
+    expect totals(trip) == [1, 1, 7]
+    expect settle(trip).shares.map(share => share.due_to_driver) == dues.map(due => Money(due))
+    expect settle(trip).due_to_driver == Money(dues.sum())
+  }
+}
+
+test "a driver with no riders gets the whole cost back" {
+  var trip = village()
+  trip.families[0].riders = 0
+  expect totals(trip) == [0, 1.5, 7.5]
+  expect settle(trip).due_to_driver == 9
+}
+
+test "a share lists distance, tolls, riders and extras" {
+  var trip = village()
+  trip.running_costs.per_rider = 0.25
+  trip.roads[0].toll = 2
+  trip.families[2].riders = 3
+  trip.families[2].extras = [Extra { name: "Lunch", cost: 4.1 }, Extra { name: "Pen", cost: 0.5 }]
+  settlement = settle(trip)
+  expect settlement.cost == 16.85
+  expect settlement.shares[2] == Share {
+    family: "Berg",
+    for_distance: 7,
+    for_tolls: 2,
+    for_riders: 0.75,
+    extras: trip.families[2].extras,
+    waived_extras: [],
+    total: 14.35,
+    due_to_driver: 14.35,
+  }
+}
+
+test "a family with nobody in the car pays nothing, even for extras" {
+  var trip = village()
+  extras: List<Extra> = [Extra { name: "Booster seat", cost: 2 }]
+  trip.families[2] = Family { name: "Berg", stop: "Farm", riders: 0, extras }
+  settlement = settle(trip)
+  expect totals(trip) == [1.5, 1.5, 0] and settlement.cost == 3
+  expect settlement.shares[2].extras == [] and settlement.shares[2].waived_extras == extras
+}
+
+test "a run with no riders costs nothing" {
+  var trip = village()
+  for edit each_family in trip.families { each_family.riders = 0 }
+  expect totals(trip) == [0, 0, 0] and settle(trip).cost == 0
+}
+
+test "neighbors stay within a cent when both distance and tolls need rounding" {
+  var trip = village()
+  trip.families = [family("Ito", "Elm"), family("Diaz", "Elm"), family("Berg", "Elm")]
+  trip.roads = [road("Elm", "School", 2, 1)]
+  expect totals(trip) == [0.67, 0.67, 0.66]
+  expect settle(trip).shares.map(share => share.for_tolls) == [0.34, 0.33, 0.33]
+}
+
+test "nobody is paid to ride because their stop avoids a toll" {
+  var trip = village()
+  trip.families[2].riders = 0
+  trip.roads[2].toll = 20
+  expect totals(trip) == [1.5, 1.5, 0]
+  expect settle(trip).shares.all(share => share.for_tolls == 0)
+}
+
+test "a detour that leaves a toll road is credited with the toll that it saves" {
+  var trip = village()
+  trip.families[1].riders = 0
+  trip.roads[2].toll = 1
+  expect totals(trip) == [2, 0, 7]
+  expect settle(trip).shares.map(share => share.for_tolls) == [0.5, 0, -0.5]
+}
+
+test "a trip is checked before it's priced" {
+  expect settle(Trip { ..village(), driver: "Nobody" }) fails :unknown_driver("Nobody")
+}

@@ -87,3 +87,29 @@ test "a detour that leaves a toll road is credited with the toll that it saves" 
 test "a trip is checked before it's priced" {
   expect settle(Trip { ..village(), driver: "Nobody" }) fails :unknown_driver("Nobody")
 }
+
+test "the largest numbers that a trip can hold don't overflow" {
+  stops: List<Name> = ["A", "B", "C", "D", "E", "F", "G", "H"]
+  extras = List.filled(1_000_000, Extra { name: "Gift", cost: 1_000_000_000 })
+  var trip = Trip {
+    driver: "A",
+    start: "Start",
+    pickup_order: stops,
+    school: "School",
+    return_to: "Start",
+    running_costs: trips.RunningCosts { per_distance: 100_000, per_rider: 1_000_000_000 },
+    families: stops.map(stop => Family { name: stop, stop, riders: 10_000, extras }),
+    roads: [],
+  }
+
+  places = stops + ["Start", "School"]
+  for from in places {
+    for to in places {
+      if from != to { trip.roads.push(road(from, to, 100_000, 1_000_000_000)) }
+    }
+  }
+
+  // Ten legs at 11 billion are split evenly, and then come the riders and the extras.
+  expect totals(trip)
+    == List.filled(8, Money(13_750_000_000 + 10_000_000_000_000 + 1_000_000_000_000_000))
+}

@@ -1,0 +1,167 @@
+// Compares `settle` with a slow model on generated trips. The model calls none of the library's
+// code: it finds routes by a shortest-path search, and uses the textbook formula for Shapley
+// values.
+import random
+import ./carpool { settle }
+import ./samples { family, road }
+import ./trips { Extra, Family, Length, Money, Rate, RunningCosts, Trip }
+
+// Any number of stops can be drawn, so that some trips have many neighbors and others have none.
+// The distances are unrelated, so a detour is often cheaper than the direct road.
+fn generated_trip(seed: u64) -> Trip {
+  var rng = random.new(seed)
+  var stops = List.filled_by(1 + rng.below(12), i => "Stop {i}")
+  rng.shuffle(edit stops)
+  places = stops + ["Start", "School"]
+  var trip = Trip {
+    driver: "Family 0",
+    start: places[rng.below(places.size)],
+    pickup_order: stops.map(stop => trips.Name(stop)),
+    school: "School",
+    running_costs: RunningCosts { per_distance: 0, per_rider: Money.units(rng.below(2) * 35) },
+    families: [],
+    roads: [],
+  }
+
+  trip.running_costs.per_distance = Rate.units(rng.below([1, 30, 9000][rng.below(3)]))
+  if rng.below(2) == 0 { trip.return_to = trip.start }
+  for i in 0..1 + rng.below(8) {
+    var next = family("Family {i}", stops[rng.below(stops.size)], rng.below(4))
+    for _ in 0..rng.below(3) {
+      next.extras.push(Extra { name: "Snack", cost: Money.units(rng.below(500)) })
+    }
+
+    trip.families.push(next)
+  }
+
+  trip.driver = trip.families[rng.below(trip.families.size)].name
+  known = places.filter(place => place != "Start" or trip.start == "Start")
+  for i, from in known {
+    for j, to in known {
+      if j <= i and rng.below(3) > 0 or j == i { continue }
+      toll = if rng.below(4) == 0 { rng.below(600) } else { 0 }
+      trip.roads.push(road(from, to, Length.units(rng.below(20_000)), Money.units(toll)))
+    }
+  }
+
+  trip
+}
+
+// In hundred-thousandths of a cent.
+fn leg_cost(trip: Trip, from: Str, to: Str) -> Int {
+  if from == to { return 0 }
+  leg = trip.roads.first_where(leg => leg.from == from and leg.to == to)
+    else trip.roads.first_where(leg => leg.from == to and leg.to == from)
+    else panic("a generated trip has every road")
+  leg.distance.units * trip.running_costs.per_distance.units + leg.toll.units * 100_000
+}
+
+fn rides_from(family: Family, stop: Str) -> Bool { family.riders > 0 and family.stop == stop }
+
+// The price in cents of the cheapest way to school that keeps to the order and leaves nobody
+// behind.
+fn model_price(trip: Trip, group: [Family]) -> Int {
+  if group.all(family => family.riders == 0) { return 0 }
+  var ways: List<(Text, Int)> = [(trip.start, 0)]
+  for stop in trip.pickup_order {
+    if not trip.families.any(family => rides_from(family, stop)) { continue }
+    cost = cheapest_to(trip, ways, stop)
+    if group.any(family => rides_from(family, stop)) { ways.clear() }
+    ways.push((stop, cost))
+  }
+
+  back = leg_cost(trip, trip.school, trip.return_to else trip.school)
+  (cheapest_to(trip, ways, trip.school) + back + 50_000) / 100_000
+}
+
+fn cheapest_to(trip: Trip, ways: [(Text, Int)], to: Str) -> Int {
+  ways.map(((from, cost)) => cost + leg_cost(trip, from, to)).min() else panic("there's a start")
+}
+
+fn factorial(n: Int) -> Int {
+  var product = 1
+  for factor in 1..=n { product *= factor }
+  product
+}
+
+// Returns each family's Shapley value in cents, times the factorial of the number of families.
+fn model_values(trip: Trip) -> List<Int> {
+  n = trip.families.size
+  prices = List.filled_by(1 << n, subset => {
+    var group = List<Family>()
+    for i in 0..n {
+      if ((subset >> i) & 1) == 1 { group.push(trip.families[i]) }
+    }
+
+    model_price(trip, group)
+  })
+
+  List.filled_by(n, i => {
+    var value = 0
+    for others in 0..1 << n {
+      if ((others >> i) & 1) == 1 { continue }
+      size = others.count_ones()
+      value += factorial(size) * factorial(n - size - 1)
+        * (prices[others | (1 << i)] - prices[others])
+    }
+
+    value
+  })
+}
+
+test "each bill matches the model's, to within a cent" (seed: u64) {
+  trip = generated_trip(seed)
+  settlement = settle(trip)
+  orders = factorial(trip.families.size)
+  var cost = Money.units(model_price(trip, trip.families))
+  for i, value in model_values(trip) {
+    (share, payer) = (settlement.shares[i], trip.families[i])
+    expect share.family == payer.name
+    expect ((share.for_distance + share.for_tolls).units * orders - value).abs() < orders
+    expect share.for_riders == trip.running_costs.per_rider * payer.riders
+    expect share.extras == if payer.riders > 0 { payer.extras } else { [] }
+    own = share.for_riders + share.extras.sum(extra => extra.cost)
+    expect share.total == share.for_distance + share.for_tolls + own
+    cost += own
+  }
+
+  expect settlement.cost == cost
+  expect settlement.shares.sum(share => share.total) == cost
+}
+
+test "the tolls on the bills add up to those on the road that was driven" (seed: u64) {
+  trip = generated_trip(seed)
+  settlement = settle(trip)
+  tolls_only = Trip { ..trip, running_costs: RunningCosts { per_distance: 0 } }
+  var tolls = 0
+  for leg in 1..settlement.route.size {
+    tolls += leg_cost(tolls_only, settlement.route[leg - 1], settlement.route[leg])
+  }
+
+  expect settlement.shares.sum(share => share.for_tolls).units * 100_000 == tolls
+}
+
+test "nobody is treated unfairly" (seed: u64) {
+  trip = generated_trip(seed)
+  settlement = settle(trip)
+  rides = settlement.shares.map(share => share.total - share.extras.sum(extra => extra.cost))
+  for i, payer in trip.families {
+    total = settlement.shares[i].total
+    expect 0 <= rides[i] and total <= settlement.cost
+    if payer.riders == 0 { expect total == 0 }
+    if payer.name == trip.driver { expect settlement.due_to_driver == settlement.cost - total }
+    for j, other in trip.families {
+      if other.stop == payer.stop and other.riders == payer.riders {
+        expect rides[i] - rides[j] <= 0.01
+      }
+    }
+  }
+}
+
+test "a family with no riders changes nobody's bill" (seed: u64) {
+  var trip = generated_trip(seed)
+  if trip.families.size == trips.max_families { return }
+  before = settle(trip)
+  trip.families.insert(0, family("Away", trip.pickup_order[0], 0))
+  expect settle(trip).shares[1..] == before.shares
+}

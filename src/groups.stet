@@ -14,13 +14,24 @@ pub fn has(group: Group, member: Member) -> Bool { ((group >> member) & 1) == 1 
 
 pub fn plus(group: Group, member: Member) -> Group { group | (u8(1) << member) }
 
-pub fn minus(group: Group, member: Member) -> Group { group & ~(u8(1) << member) }
+pub fn minus(group: Group, member: Member) -> Group {
+  claim if has(group, member) { result < group and size(result) == size(group) - 1 }
+  claim every other in 0..max_members {
+    has(result, other) == (has(group, other) and other != member)
+  }
+
+  group & ~(u8(1) << member)
+}
 
 pub fn union(a: Group, b: Group) -> Group { a | b }
 
 pub fn includes(whole: Group, part: Group) -> Bool { (whole & part) == part }
 
-pub fn size(group: Group) -> Int { group.count_ones() }
+pub fn size(group: Group) -> Int {
+  claim 0 <= result <= max_members
+
+  group.count_ones()
+}
 
 expect plus(plus(nobody, 0), 7) == 0b1000_0001
 expect minus(everyone, 7) == 0b0111_1111

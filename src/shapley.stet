@@ -3,6 +3,8 @@
 // A spare member adds nothing to any price, and so doesn't change the others' values.
 import ./groups { Group, Member }
 
+part proofs/shapley
+
 // The number of orders in which eight members can join.
 pub const order_count = 40_320
 
@@ -12,26 +14,61 @@ pub type Price = Int where 0 <= it <= 100_000_000_000_000
 // The price of each group.
 pub type Prices = List<Price> where it.size == groups.count
 
-// The number of ways to order the other members of a group, for each size of group.
-const orders_of_others = [0, 1, 1, 2, 6, 24, 120, 720, 5040]
+// The number of orders in which a group of each size can form.
+const order_counts = [1, 1, 2, 6, 24, 120, 720, 5040, order_count]
+
+// What a member adds to the price on joining, summed over every order in which a group could form.
+pub spec fn added(prices: Prices, group: Group, member: Member) -> Int {
+  decreases (group, 1)
+
+  range_list(0, groups.max_members).sum(last => added_ending_with(prices, group, member, last))
+}
+
+// The same, for just the orders in which `last` is the last to join.
+spec fn added_ending_with(prices: Prices, group: Group, member: Member, last: Int) -> Int {
+  decreases (group, 0)
+
+  if not (0 <= last < groups.max_members and groups.has(group, last)) { return 0 }
+  others = groups.minus(group, last)
+  if last != member { return added(prices, others, member) }
+  factorial(groups.size(others)) * (prices[group] - prices[others])
+}
+
+spec fn factorial(n: Int) -> Int {
+  if n <= 0 { 1 } else { n * factorial(n - 1) }
+}
 
 // Returns each member's Shapley value times `order_count`, so that nothing is rounded.
 pub fn values(prices: Prices) -> List<Int> {
+  claim result.size == groups.max_members
+  claim every member in 0..groups.max_members {
+    result[member] == added(prices, groups.everyone, member)
+  }
+
   List.filled_by(groups.max_members, member => value(prices, member))
 }
 
 // An order of a group is an order of a smaller group, followed by one last member. So each group's
 // total follows from those of its subsets, and there's no need to visit every order.
 fn value(prices: Prices, member: Member) -> Int {
+  claim result == added(prices, groups.everyone, member)
+
   var totals = List<Int>()
   for index in 0..groups.count {
+    invariant totals.size == index
+    invariant every done in 0..index { totals[done] == added(prices, Group(done), member) }
+
     group = Group(index)
     var total = 0
     for last in 0..groups.max_members {
+      invariant total
+        == range_list(0, last).sum(each => added_ending_with(prices, group, member, each))
+
       if not groups.has(group, last) { continue }
       others = groups.minus(group, last)
+      proof counts_are_factorials(groups.size(others))
       total += if last == member {
-        orders_of_others[groups.size(group)] * (prices[group] - prices[others])
+        order_counts[groups.size(others)] * (prices[group] - prices[others])
       } else {
         totals[others]
       }

@@ -33,6 +33,17 @@ pub fn size(group: Group) -> Int {
   group.count_ones()
 }
 
+pub proof fn members_leave_in_any_order(group: Group, a: Member, b: Member) {
+  claim minus(minus(group, a), b) == minus(minus(group, b), a)
+}
+
+pub proof fn size_counts_members(group: Group) {
+  claim size(group)
+      == range_list(0, max_members).sum(member => if has(group, member) { 1 } else { 0 }) by {
+    unfold range_list(0, 8) 9
+  }
+}
+
 expect plus(plus(nobody, 0), 7) == 0b1000_0001
 expect minus(everyone, 7) == 0b0111_1111
 expect has(0b100, 2) and not has(0b100, 1)

@@ -18,14 +18,14 @@ pub type Prices = List<Price> where it.size == groups.count
 const order_counts = [1, 1, 2, 6, 24, 120, 720, 5040, order_count]
 
 // What a member adds to the price on joining, summed over every order in which a group could form.
-pub spec fn added(prices: Prices, group: Group, member: Member) -> Int {
+pub spec fn added(prices: Prices, group: Group, member: Int) -> Int {
   decreases (group, 1)
 
   range_list(0, groups.max_members).sum(last => added_ending_with(prices, group, member, last))
 }
 
 // The same, for just the orders in which `last` is the last to join.
-spec fn added_ending_with(prices: Prices, group: Group, member: Member, last: Int) -> Int {
+spec fn added_ending_with(prices: Prices, group: Group, member: Int, last: Int) -> Int {
   decreases (group, 0)
 
   if not (0 <= last < groups.max_members and groups.has(group, last)) { return 0 }
@@ -38,11 +38,55 @@ spec fn factorial(n: Int) -> Int {
   if n <= 0 { 1 } else { n * factorial(n - 1) }
 }
 
+// Joining a group never changes its price.
+pub spec fn adds_nothing(prices: Prices, member: Member) -> Bool {
+  every group: Group { prices[groups.minus(group, member)] == prices[group] }
+}
+
+// Joining a group never lowers its price.
+pub spec fn saves_nothing(prices: Prices, member: Member) -> Bool {
+  every group: Group { prices[groups.minus(group, member)] <= prices[group] }
+}
+
+// A group has the same price with either one of two members in it.
+pub spec fn are_alike(prices: Prices, a: Member, b: Member) -> Bool {
+  every group: Group {
+    if groups.has(group, a) and groups.has(group, b) {
+      prices[groups.minus(group, a)] == prices[groups.minus(group, b)]
+    }
+  }
+}
+
 // Returns each member's Shapley value times `order_count`, so that nothing is rounded.
 pub fn values(prices: Prices) -> List<Int> {
   claim result.size == groups.max_members
   claim every member in 0..groups.max_members {
     result[member] == added(prices, groups.everyone, member)
+  }
+
+  claim result.sum() == order_count * (prices[groups.everyone] - prices[groups.nobody]) by {
+    adds_up(prices, groups.everyone)
+    counts_are_factorials(groups.max_members)
+  }
+
+  claim every member in 0..groups.max_members {
+    if adds_nothing(prices, member) { result[member] == 0 }
+  } by {
+    free_member_pays_nothing(prices, groups.everyone, member)
+  }
+
+  claim every member in 0..groups.max_members {
+    if saves_nothing(prices, member) { result[member] >= 0 }
+  } by {
+    never_negative(prices, groups.everyone, member)
+  }
+
+  claim every a in 0..groups.max_members {
+    every b in 0..groups.max_members {
+      if are_alike(prices, a, b) { result[a] == result[b] }
+    }
+  } by {
+    alike_pay_the_same(prices, groups.everyone, a, b)
   }
 
   List.filled_by(groups.max_members, member => value(prices, member))

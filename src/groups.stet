@@ -23,14 +23,27 @@ pub fn minus(group: Group, member: Member) -> Group {
   group & ~(u8(1) << member)
 }
 
-pub fn union(a: Group, b: Group) -> Group { a | b }
+pub fn union(a: Group, b: Group) -> Group {
+  claim every member: Member { has(result, member) == (has(a, member) or has(b, member)) }
 
-pub fn includes(whole: Group, part: Group) -> Bool { (whole & part) == part }
+  a | b
+}
+
+pub fn includes(whole: Group, part: Group) -> Bool {
+  claim result == every member in 0..max_members { has(whole, member) or not has(part, member) }
+
+  (whole & part) == part
+}
 
 pub fn size(group: Group) -> Int {
   claim 0 <= result <= max_members
 
   group.count_ones()
+}
+
+pub proof fn same_members(a: Group, b: Group) {
+  require every member in 0..max_members { has(a, member) == has(b, member) }
+  claim a == b
 }
 
 pub proof fn members_leave_in_any_order(group: Group, a: Member, b: Member) {

@@ -3,6 +3,8 @@ import ./groups { Group, Member }
 import ./shapley { Price }
 import ./trips { Length, Money, Name, Problem, Road, Trip }
 
+part proofs/routes
+
 // A distance times a rate, with the decimal places of both.
 type ExactCost = Decimal(7)
 
@@ -20,14 +22,69 @@ pub fn driven(trip: Trip) -> List<Name> {
   if stops.is_empty() { [] } else { route(trip, stops, groups.everyone) }
 }
 
+pub spec fn rides(trip: Trip, member: Member) -> Bool {
+  member < trip.families.size and trip.families[member].riders > 0
+}
+
+pub spec fn ride_from_one_stop(trip: Trip, a: Member, b: Member) -> Bool {
+  rides(trip, a) and rides(trip, b) and trip.families[a].stop == trip.families[b].stop
+}
+
 // Returns the fare for each group, whose members are positions in `trip.families`.
 pub fn fares_by_group(trip: Trip) -> List<Fare> fails Problem {
+  claim if succeeds {
+    result.size == groups.count and result[groups.nobody] == no_drive
+  }
+
+  // Joining a group never lowers its price, and joining with no riders changes nothing.
+  claim if succeeds {
+    every group: Group, member: Member {
+      result[groups.minus(group, member)].price <= result[group].price
+        and (rides(trip, member) or result[groups.minus(group, member)] == result[group])
+    }
+  }
+
+  // It makes no difference which of two neighbors rides.
+  claim if succeeds {
+    every group: Group, a: Member, b: Member {
+      if ride_from_one_stop(trip, a, b) and groups.has(group, a) and groups.has(group, b) {
+        result[groups.minus(group, a)] == result[groups.minus(group, b)]
+      }
+    }
+  }
+
   stops = stops_with_riders(trip)
   if stops.is_empty() { return List.filled(groups.count, no_drive) }
 
   roads = Map.of(trip.roads, road => ((road.from, road.to), road))
   direct = List.filled_by(groups.count, set => fare(trip, roads, route(trip, stops, StopSet(set))))
   homes = List.filled_by(groups.max_members, member => home(trip, stops, member))
+  cheapest_by_group(direct, homes)
+}
+
+fn cheapest_by_group(direct: [Fare], homes: [StopSet]) -> List<Fare> {
+  require direct.size == groups.count, homes.size == groups.max_members
+  claim result.size == groups.count and result[groups.nobody] == no_drive
+  claim every group: Group, member: Member {
+    result[groups.minus(group, member)].price <= result[group].price
+      and (homes[member] != groups.nobody or result[groups.minus(group, member)] == result[group])
+  } by {
+    leaving_adds_no_stop(homes, group, member)
+    fewer_stops_cost_no_more(
+      direct,
+      stops_needed(homes, group),
+      stops_needed(homes, groups.minus(group, member)),
+    )
+  }
+
+  claim every group: Group, a: Member, b: Member {
+    if homes[a] == homes[b] and groups.has(group, a) and groups.has(group, b) {
+      result[groups.minus(group, a)] == result[groups.minus(group, b)]
+    }
+  } by {
+    neighbors_need_the_same_stops(homes, group, a, b)
+  }
+
   List.filled_by(groups.count, group => cheapest(direct, stops_needed(homes, Group(group))))
 }
 
@@ -46,8 +103,20 @@ fn home(trip: Trip, stops: [Name], member: Member) -> StopSet {
 }
 
 fn stops_needed(homes: [StopSet], group: Group) -> StopSet {
+  require homes.size == groups.max_members
+  claim every stop: Member {
+    groups.has(result, stop) == any member in 0..groups.max_members {
+      groups.has(group, member) and groups.has(homes[member], stop)
+    }
+  }
+
   var needed = groups.nobody
   for member in 0..groups.max_members {
+    invariant every stop: Member {
+      groups.has(needed, stop)
+        == any done in 0..member { groups.has(group, done) and groups.has(homes[done], stop) }
+    }
+
     if groups.has(group, member) { needed = groups.union(needed, homes[member]) }
   }
 
@@ -58,6 +127,14 @@ fn stops_needed(homes: [StopSet], group: Group) -> StopSet {
 // but going past another stop may avoid a toll. Without this, a family could lower a group's price
 // by joining it, and so be paid to ride.
 fn cheapest(direct: [Fare], needed: StopSet) -> Fare {
+  require direct.size == groups.count
+  claim every set: StopSet {
+    if groups.includes(set, needed) { result.price <= direct[set].price }
+  }
+
+  claim needed == groups.nobody
+    or any set: StopSet { groups.includes(set, needed) and result == direct[set] }
+
   if needed == groups.nobody { return no_drive }
   var best = direct[needed]
   for set, other in direct {

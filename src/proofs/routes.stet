@@ -1,0 +1,30 @@
+part of routes
+
+proof fn leaving_adds_no_stop(homes: [StopSet], group: Group, member: Member) {
+  require homes.size == groups.max_members
+
+  spec without = stops_needed(homes, groups.minus(group, member))
+  claim groups.includes(stops_needed(homes, group), without)
+  claim if homes[member] == groups.nobody { without == stops_needed(homes, group) }
+
+  if homes[member] == groups.nobody { groups.same_members(without, stops_needed(homes, group)) }
+}
+
+proof fn neighbors_need_the_same_stops(homes: [StopSet], group: Group, a: Member, b: Member) {
+  require homes.size == groups.max_members
+  claim if homes[a] == homes[b] and groups.has(group, a) and groups.has(group, b) {
+    stops_needed(homes, groups.minus(group, a)) == stops_needed(homes, groups.minus(group, b))
+  }
+
+  if homes[a] == homes[b] and groups.has(group, a) and groups.has(group, b) {
+    groups.same_members(
+      stops_needed(homes, groups.minus(group, a)),
+      stops_needed(homes, groups.minus(group, b)),
+    )
+  }
+}
+
+proof fn fewer_stops_cost_no_more(direct: [Fare], more: StopSet, fewer: StopSet) {
+  require direct.size == groups.count, groups.includes(more, fewer)
+  claim cheapest(direct, fewer).price <= cheapest(direct, more).price
+}

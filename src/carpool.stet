@@ -4,10 +4,10 @@
 pub module
 
 import json { Json }
-import ./groups
+import ./groups { Member }
 import ./rounding
 import ./routes
-import ./shapley { Price, Prices }
+import ./shapley { Prices, order_count }
 import ./trips { Extra, Family, Length, Money, Name, Problem, Trip }
 
 pub data Settlement {
@@ -34,7 +34,52 @@ pub data Share {
 
 pub Settlement is Json
 
+// What a family pays apart from its extras, in cents.
+spec fn ride_cents(share: Share) -> Int {
+  share.for_distance.units + share.for_tolls.units + share.for_riders.units
+}
+
 pub fn settle(trip: Trip) -> Settlement fails Problem {
+  // Each family has a bill, whose items add up, and which charges only its own riders and extras.
+  claim if succeeds {
+    result.shares.size == trip.families.size and every i, share in result.shares {
+      share.family == trip.families[i].name
+        and share.for_riders == trip.running_costs.per_rider * trip.families[i].riders
+        and share.extras == (if trip.families[i].riders > 0 { trip.families[i].extras } else { [] })
+        and share.total.units == ride_cents(share) + share.extras.sum(extra => extra.cost).units
+    }
+  }
+
+  // The shares add up to the trip's cost.
+  claim if succeeds { result.shares.sum(share => share.total) == result.cost }
+
+  // Families with the same stop and number of riders pay the same for the ride, to within a cent.
+  claim if succeeds {
+    every i, a in trip.families {
+      every j, b in trip.families {
+        if a.stop == b.stop and a.riders == b.riders {
+          ride_cents(result.shares[i]) - ride_cents(result.shares[j]) <= 1
+        }
+      }
+    }
+  }
+
+  // A family with nobody in the car pays nothing.
+  claim if succeeds {
+    every i, share in result.shares {
+      if trip.families[i].riders == 0 {
+        share.total == 0 and share.due_to_driver == 0 and share.for_tolls == 0
+      }
+    }
+  }
+
+  // Nobody is paid to ride, or pays more than the whole trip cost.
+  claim if succeeds {
+    every share in result.shares {
+      share.for_distance + share.for_tolls >= 0 and 0 <= share.total <= result.cost
+    }
+  }
+
   trip.check()
   fares = routes.fares_by_group(trip)
   whole_run = fares[groups.everyone]
@@ -43,6 +88,22 @@ pub fn settle(trip: Trip) -> Settlement fails Problem {
   // neighbors could end up two cents apart.
   fare_cents = divide(fares.map(fare => fare.price))
   toll_cents = divide(fares.map(fare => fare.tolls))
+  spec prices = fares.map(fare => fare.price)
+  prove every member: Member { shapley.saves_nothing(prices, member) }
+  prove every member: Member {
+    routes.rides(trip, member) or shapley.adds_nothing(prices, member)
+  }
+
+  prove every member: Member {
+    routes.rides(trip, member) or shapley.adds_nothing(fares.map(fare => fare.tolls), member)
+  }
+
+  prove every a: Member, b: Member {
+    if routes.ride_from_one_stop(trip, a, b) { shapley.are_alike(prices, a, b) }
+  }
+
+  prove every member in trip.families.size..groups.max_members { fare_cents[member] == 0 }
+  prove fare_cents[..trip.families.size].sum() == whole_run.price
   shares = List.filled_by(trip.families.size, member => {
     share(
       trip,
@@ -63,10 +124,33 @@ pub fn settle(trip: Trip) -> Settlement fails Problem {
 }
 
 // Returns each member's Shapley value in whole cents.
-fn divide(prices: Prices) -> List<Int> { rounding.to_cents(shapley.values(prices)) }
+fn divide(prices: Prices) -> List<Int> {
+  claim result.size == groups.max_members
+  claim result.sum() == prices[groups.everyone] - prices[groups.nobody]
+  claim every member: Member {
+    (result[member] * order_count - shapley.added(prices, groups.everyone, member)).abs()
+      < order_count
+  }
+
+  claim every member: Member {
+    if shapley.adds_nothing(prices, member) { result[member] == 0 }
+  }
+
+  claim every member: Member {
+    if shapley.saves_nothing(prices, member) { result[member] >= 0 }
+  }
+
+  claim every a: Member, b: Member {
+    if shapley.are_alike(prices, a, b) { result[a] - result[b] <= 1 }
+  }
+
+  rounding.to_cents(shapley.values(prices))
+}
 
 // What a family adds whoever else rides, and so pays in full.
 fn own_costs(trip: Trip, family: Family) -> Money {
+  claim result >= 0
+
   if family.riders == 0 { return 0 }
   rider_costs(trip, family) + family.extras.sum(extra => extra.cost)
 }

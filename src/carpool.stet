@@ -10,6 +10,8 @@ import ./routes
 import ./shapley { Prices, order_count }
 import ./trips { Extra, Family, Length, Money, Name, Problem, Trip }
 
+part proofs/carpool
+
 pub data Settlement {
   driver: Name,
   route: List<Name>,  // Empty if nobody rode.
@@ -80,6 +82,32 @@ pub fn settle(trip: Trip) -> Settlement fails Problem {
     }
   }
 
+  // The driver's family is owed the cost less its own share, and each other family owes its share.
+  claim if succeeds {
+    any i, family in trip.families {
+      family.name == trip.driver
+        and result.due_to_driver == result.cost - result.shares[i].total
+        and every j, share in result.shares {
+          share.due_to_driver == if j == i { 0 } else { share.total }
+        }
+    }
+  }
+
+  // The trip costs the whole run's fare, plus riders and extras. A family's part of that fare is
+  // within a cent of its average added cost.
+  claim if succeeds and routes.fares_by_group(trip) returns fares {
+    result.cost.units
+        == fares[groups.everyone].price + result.shares.sum(
+          share => share.for_riders.units + share.extras.sum(extra => extra.cost).units
+        )
+      and every i, share in result.shares {
+        (
+          (share.for_distance + share.for_tolls).units * order_count
+            - shapley.added(fares.map(fare => fare.price), groups.everyone, i)
+        ).abs() < order_count
+      }
+  }
+
   trip.check()
   fares = routes.fares_by_group(trip)
   whole_run = fares[groups.everyone]
@@ -112,6 +140,19 @@ pub fn settle(trip: Trip) -> Settlement fails Problem {
       Money.units(toll_cents[member]),
     )
   })
+
+  prove every share in shares { share.total >= 0 }
+  proof none_exceeds_the_sum(shares)
+  prove shares.sum(share => share.total.units)
+    == whole_run.price + trip.families.sum(family => own_costs(trip, family)).units
+  proof totals_are_fares_and_own_costs(shares)
+  prove shares.sum(share => share.for_distance.units + share.for_tolls.units) == whole_run.price
+  spec driver = trip.families.find_where(family => family.name == trip.driver) else 0
+  prove every j, share in shares {
+    share.due_to_driver == if j == driver { 0 } else { share.total }
+  }
+
+  proof all_but_one_are_due(shares, driver)
 
   Settlement {
     driver: trip.driver,

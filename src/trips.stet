@@ -78,6 +78,13 @@ pub Problem is Shown {
 
 // Refuses a trip whose parts don't agree. A missing road is only found as the routes are priced.
 internal fn Trip.check(self) fails Problem {
+  claim if succeeds { @families.any(family => family.name == @driver) }
+  claim if succeeds {
+    every j in 0..@families.size {
+      every i in 0..j { @families[i].name != @families[j].name }
+    }
+  }
+
   @check_families()
   @check_pickup_order()
   @check_roads()

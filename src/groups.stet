@@ -52,9 +52,7 @@ pub proof fn members_leave_in_any_order(group: Group, a: Member, b: Member) {
 
 pub proof fn size_counts_members(group: Group) {
   claim size(group)
-      == range_list(0, max_members).sum(member => if has(group, member) { 1 } else { 0 }) by {
-    unfold range_list(0, 8) 9
-  }
+    == range_list(0, max_members).sum(member => if has(group, member) { 1 } else { 0 })
 }
 
 expect plus(plus(nobody, 0), 7) == 0b1000_0001

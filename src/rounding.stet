@@ -21,9 +21,7 @@ pub fn to_cents(exact: [Int]) -> List<Int> {
 
   spare_cents = lost.sum() / order_count
   for given in 0..spare_cents {
-    invariant cents.size == exact.size and lost.size == exact.size
     invariant lost.sum() == (spare_cents - given) * order_count
-    invariant cents.sum() * order_count + lost.sum() == exact.sum()
     invariant every i in 0..exact.size {
       cents[i] * order_count + lost[i] == exact[i] and -order_count < lost[i] < order_count
     }

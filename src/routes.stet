@@ -112,11 +112,6 @@ fn stops_needed(homes: [StopSet], group: Group) -> StopSet {
 
   var needed = groups.nobody
   for member in 0..groups.max_members {
-    invariant every stop: Member {
-      groups.has(needed, stop)
-        == any done in 0..member { groups.has(group, done) and groups.has(homes[done], stop) }
-    }
-
     if groups.has(group, member) { needed = groups.union(needed, homes[member]) }
   }
 

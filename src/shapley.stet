@@ -66,7 +66,6 @@ pub fn values(prices: Prices) -> List<Int> {
 
   claim result.sum() == order_count * (prices[groups.everyone] - prices[groups.nobody]) by {
     adds_up(prices, groups.everyone)
-    counts_are_factorials(groups.max_members)
   }
 
   claim every member in 0..groups.max_members {

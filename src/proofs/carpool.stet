@@ -23,6 +23,4 @@ proof fn all_but_one_are_due(shares: [Share], driver: Int) {
 
   claim shares.sum(share => share.due_to_driver)
     == shares.sum(share => share.total) - shares[driver].total
-
-  sum_differs_at(shares, driver, share => share.due_to_driver.units, share => share.total.units)
 }

@@ -6,8 +6,6 @@ proof fn leaving_adds_no_stop(homes: [StopSet], group: Group, member: Member) {
   spec without = stops_needed(homes, groups.minus(group, member))
   claim groups.includes(stops_needed(homes, group), without)
   claim if homes[member] == groups.nobody { without == stops_needed(homes, group) }
-
-  if homes[member] == groups.nobody { groups.same_members(without, stops_needed(homes, group)) }
 }
 
 proof fn neighbors_need_the_same_stops(homes: [StopSet], group: Group, a: Member, b: Member) {

@@ -2,10 +2,7 @@ part of shapley
 
 proof fn counts_are_factorials(size: Int) {
   require 0 <= size <= groups.max_members
-  claim order_counts[size] == factorial(size) by {
-    unfold factorial(8) 9
-    cases size
-  }
+  claim order_counts[size] == factorial(size)
 }
 
 // Each lemma below is an induction on the group, which takes away the last member to join.
@@ -112,6 +109,7 @@ proof fn sum_with_two_swapped(a: Member, b: Member, f: fn(Int) -> Int, g: fn(Int
   }
 }
 
+// One of two alike members adds just what the other would in their place.
 proof fn alike_stand_in(prices: Prices, group: Group, a: Member, b: Member) {
   require are_alike(prices, a, b), a != b, groups.has(group, a), groups.has(group, b)
   decreases group
@@ -126,10 +124,10 @@ proof fn alike_stand_in(prices: Prices, group: Group, a: Member, b: Member) {
     if last != a and last != b and groups.has(group, last) {
       alike_stand_in(prices, groups.minus(group, last), a, b)
       groups.members_leave_in_any_order(group, a, last)
-      groups.members_leave_in_any_order(group, b, last)
     }
   }
 
+  // When either one joins last, they join the same group, and so add the same amount.
   groups.members_leave_in_any_order(group, a, b)
   sum_with_two_swapped(
     a,

@@ -24,3 +24,23 @@
 5. The driver gets back what the trip cost, less their own family's share.
 6. Nobody is paid to ride, and nobody pays more than the whole trip cost.
 7. The items on my bill add up to my share, and I pay nobody else's extras.
+
+## Other rules
+
+- The driver's family pays a share like any other. Who drove changes only who is owed.
+- Every group's run begins at `start`, and the empty group costs nothing. So does a run with no riders.
+- A route's running cost is rounded to the cent once, and half a cent goes up.
+- Spare cents go to the families that lost the most by rounding down. In a tie, the family that's
+  listed first pays the cent.
+- The distance item is what's left of a family's part after its tolls, so it can be up to two cents
+  from its exact value. Either item can be negative, as when a stop takes the car off a toll road.
+- Of two routes with the same price, a group takes the direct one.
+- Families with no riders count toward the limit of eight, but their stops need no roads.
+- Names have to match exactly, and can't be blank.
+- A trip is refused if it repeats a family, a stop or a road in one direction, if a road names an
+  unknown place or goes from a place to itself at a cost, or if the JSON has an unknown field.
+- No number may be negative. Money has up to 2 decimal places, a distance 3 and a rate 4, and more
+  are refused and not rounded.
+- To keep the arithmetic exact, an amount is at most a billion, a distance or a rate at most 100,000,
+  and a family has at most 10,000 riders and a million extras.
+- The report leaves out distance, tolls or riders where the amount is 0.

@@ -84,6 +84,64 @@ test "a detour that leaves a toll road is credited with the toll that it saves" 
   expect settle(trip).shares.map(share => share.for_tolls) == [0.5, 0, -0.5]
 }
 
+// Ito has no child on board, and no road joins Elm, where the run starts, to the school.
+fn favor() -> Trip {
+  var trip = village()
+  trip.pickup_order = ["Farm", "Oak"]
+  trip.families = [family("Ito", "Elm", 0), family("Berg", "Farm"), family("Diaz", "Oak", 2)]
+  trip.roads.retain(road => (road.from, road.to) != ("Elm", "School"))
+  trip
+}
+
+test "if nobody gets in at the start, it needs no road to the school" {
+  settlement = settle(favor())
+  expect settlement.route == ["Elm", "Farm", "Oak", "School"]
+  expect settlement.distance == 18 and settlement.cost == 9 and settlement.due_to_driver == 9
+  expect totals(favor()) == [0, 7.5, 1.5]
+}
+
+test "a road that nobody would drive changes nothing" {
+  var trip = favor()
+  trip.roads.push(road("Elm", "School", 1, 5))
+  expect settle(trip) == settle(favor())
+}
+
+test "a run with one stop needs only the roads to it and from it" {
+  var trip = favor()
+  trip.families[2].riders = 0
+  trip.roads = [road("Elm", "Farm", 8), road("Farm", "School", 10)]
+  settlement = settle(trip)
+  expect settlement.route == ["Elm", "Farm", "School"] and settlement.distance == 18
+  expect totals(trip) == [0, 9, 0]
+}
+
+test "a refusal names the missing road that a group would drive" {
+  var trip = favor()
+  trip.roads.retain(road => (road.from, road.to) != ("Farm", "School"))
+  expect settle(trip) fails :missing_road("Farm", "School")
+}
+
+test "a rider at the start needs the road from there to the school" {
+  var trip = Trip { ..favor(), pickup_order: ["Elm", "Farm", "Oak"] }
+  trip.families[0].riders = 1
+  expect settle(trip) fails :missing_road("Elm", "School")
+}
+
+test "a shared drive back to the start needs its road" {
+  var trip = Trip { ..favor(), return_to: "Elm" }
+  expect settle(trip) fails :missing_road("School", "Elm")
+  trip.roads.push(road("School", "Elm", 6))
+  expect settle(trip).distance == 24 and settle(trip).cost == 12
+  expect totals(trip) == [0, 9, 3]
+}
+
+test "a shared drive to somewhere else needs no road between the start and the school" {
+  var trip = Trip { ..favor(), return_to: "Work" }
+  trip.roads.push(road("School", "Work", 2))
+  expect settle(trip).distance == 20 and settle(trip).cost == 10
+  expect totals(trip) == [0, 8, 2]
+}
+
 test "a trip is checked before it's priced" {
   expect settle(Trip { ..village(), driver: "Nobody" }) fails :unknown_driver("Nobody")
 }

@@ -42,6 +42,11 @@ spec fn ride_cents(share: Share) -> Int {
 }
 
 pub fn settle(trip: Trip) -> Settlement fails Problem {
+  // A trip whose parts agree is refused only for want of a road that's needed, which it names.
+  claim if fails problem and trip.check() succeeds {
+    problem is :missing_road(from, to) and routes.lacks_needed_road(trip, from, to)
+  }
+
   // Each family has a bill, whose items add up, and which charges only its own riders and extras.
   claim if succeeds {
     result.shares.size == trip.families.size and every i, share in result.shares {

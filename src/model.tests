@@ -4,15 +4,16 @@
 import random
 import ./carpool { settle }
 import ./samples { family, road }
-import ./trips { Extra, Family, Length, Money, Rate, RunningCosts, Trip }
+import ./trips { Extra, Family, Length, Money, Rate, Road, RunningCosts, Trip }
 
 // Any number of stops can be drawn, so that some trips have many neighbors and others have none.
-// The distances are unrelated, so a detour is often cheaper than the direct road.
+// The distances are unrelated, so a detour is often cheaper than the direct road. The start, the
+// school and the place after school can each be a stop, or the same as one another.
 fn generated_trip(seed: u64) -> Trip {
   var rng = random.new(seed)
   var stops = List.filled_by(1 + rng.below(12), i => "Stop {i}")
   rng.shuffle(edit stops)
-  places = stops + ["Start", "School"]
+  places = stops + ["Start", "School", "Work"]
   var trip = Trip {
     driver: "Family 0",
     start: places[rng.below(places.size)],
@@ -24,7 +25,11 @@ fn generated_trip(seed: u64) -> Trip {
   }
 
   trip.running_costs.per_distance = Rate.units(rng.below([1, 30, 9000][rng.below(3)]))
-  if rng.below(2) == 0 { trip.return_to = trip.start }
+  if rng.below(4) == 0 { trip.school = places[rng.below(places.size)] }
+  if rng.below(2) == 0 {
+    trip.return_to = if rng.below(2) == 0 { trip.start } else { places[rng.below(places.size)] }
+  }
+
   for i in 0..1 + rng.below(8) {
     var next = family("Family {i}", stops[rng.below(stops.size)], rng.below(4))
     for _ in 0..rng.below(3) {
@@ -35,7 +40,12 @@ fn generated_trip(seed: u64) -> Trip {
   }
 
   trip.driver = trip.families[rng.below(trip.families.size)].name
-  known = places.filter(place => place != "Start" or trip.start == "Start")
+  known = places.filter(
+    place => stops.has(place)
+      or place == trip.start
+      or place == trip.school
+      or trip.return_to == place
+  )
   for i, from in known {
     for j, to in known {
       if j <= i and rng.below(3) > 0 or j == i { continue }
@@ -47,12 +57,15 @@ fn generated_trip(seed: u64) -> Trip {
   trip
 }
 
+fn road_for(trip: Trip, from: Str, to: Str) -> Road? {
+  trip.roads.first_where(leg => leg.from == from and leg.to == to)
+    else trip.roads.first_where(leg => leg.from == to and leg.to == from)
+}
+
 // In hundred-thousandths of a cent.
 fn leg_cost(trip: Trip, from: Str, to: Str) -> Int {
   if from == to { return 0 }
-  leg = trip.roads.first_where(leg => leg.from == from and leg.to == to)
-    else trip.roads.first_where(leg => leg.from == to and leg.to == from)
-    else panic("a generated trip has every road")
+  leg = road_for(trip, from, to) else panic("a generated trip has every road")
   leg.distance.units * trip.running_costs.per_distance.units + leg.toll.units * 100_000
 }
 
@@ -78,6 +91,37 @@ fn cheapest_to(trip: Trip, ways: [(Text, Int)], to: Str) -> Int {
   ways.map(((from, cost)) => cost + leg_cost(trip, from, to)).min() else panic("there's a start")
 }
 
+fn group_of(trip: Trip, subset: Int) -> List<Family> {
+  var group = List<Family>()
+  for i, member in trip.families {
+    if ((subset >> i) & 1) == 1 { group.push(member) }
+  }
+
+  group
+}
+
+// Follows each group that has a rider through its stops, to school and on from there.
+fn legs_driven(trip: Trip) -> Set<(Text, Text)> {
+  var legs = Set<(Text, Text)>()
+  for subset in 0..1 << trip.families.size {
+    group = group_of(trip, subset)
+    if group.all(family => family.riders == 0) { continue }
+    stops = trip.pickup_order.filter(stop => group.any(family => rides_from(family, stop)))
+    var at = trip.start
+    for next in stops + [trip.school, trip.return_to else trip.school] {
+      if next != at { legs.add((at, next)) }
+      at = next
+    }
+  }
+
+  legs
+}
+
+fn roads_driven(trip: Trip) -> List<Road> {
+  driven = legs_driven(trip).filter_map(((from, to)) => road_for(trip, from, to))
+  trip.roads.filter(listed => driven.has(listed))
+}
+
 fn factorial(n: Int) -> Int {
   var product = 1
   for factor in 1..=n { product *= factor }
@@ -87,15 +131,7 @@ fn factorial(n: Int) -> Int {
 // Returns each family's Shapley value in cents, times the factorial of the number of families.
 fn model_values(trip: Trip) -> List<Int> {
   n = trip.families.size
-  prices = List.filled_by(1 << n, subset => {
-    var group = List<Family>()
-    for i in 0..n {
-      if ((subset >> i) & 1) == 1 { group.push(trip.families[i]) }
-    }
-
-    model_price(trip, group)
-  })
-
+  prices = List.filled_by(1 << n, subset => model_price(trip, group_of(trip, subset)))
   List.filled_by(n, i => {
     var value = 0
     for others in 0..1 << n {
@@ -164,4 +200,27 @@ test "a family with no riders changes nobody's bill" (seed: u64) {
   before = settle(trip)
   trip.families.insert(0, family("Away", trip.pickup_order[0], 0))
   expect settle(trip).shares[1..] == before.shares
+}
+
+test "the roads that no group would drive can be left out, and no bill changes" (seed: u64) {
+  trip = generated_trip(seed)
+  expect settle(Trip { ..trip, roads: roads_driven(trip) }) == settle(trip)
+}
+
+test "a trip without a road that some group would drive is refused, and it's named" (seed: u64) {
+  whole = generated_trip(seed)
+  legs = legs_driven(whole)
+  driven = roads_driven(whole)
+  for (from, to) in legs {
+    roads = driven.filter(
+      other => (other.from, other.to) != (from, to) and (other.to, other.from) != (from, to)
+    )
+    _ = settle(Trip { ..whole, roads }) catch problem {
+      expect problem == :missing_road(from, to)
+        or (problem == :missing_road(to, from) and legs.has((to, from)))
+      continue
+    }
+
+    panic("it was settled without the road from {from} to {to}")
+  }
 }

@@ -30,10 +30,36 @@ pub spec fn ride_from_one_stop(trip: Trip, a: Member, b: Member) -> Bool {
   rides(trip, a) and rides(trip, b) and trip.families[a].stop == trip.families[b].stop
 }
 
+// Whether a run that makes one or more of these stops can go straight from one place to the other.
+spec fn is_leg(trip: Trip, stops: [Text], from: Text, to: Text) -> Bool {
+  is_to_a_later_stop = any i, stop in stops { stop == to and stops[..i].has(from) }
+  (from == trip.start and stops.has(to))
+    or is_to_a_later_stop
+    or (stops.has(from) and to == trip.school)
+    or (stops.size > 0 and from == trip.school and trip.return_to is some(place) and to == place)
+}
+
+// Whether some group with a rider in it would drive this road, and it isn't listed either way.
+pub spec fn lacks_needed_road(trip: Trip, from: Text, to: Text) -> Bool {
+  stops = trip.pickup_order.filter(
+    stop => trip.families.any(family => family.riders > 0 and family.stop == stop)
+  )
+
+  is_listed = any road in trip.roads {
+    (road.from, road.to) == (from, to) or (road.from, road.to) == (to, from)
+  }
+
+  from != to and is_leg(trip, stops, from, to) and not is_listed
+}
+
 // Returns the fare for each group, whose members are positions in `trip.families`.
 pub fn fares_by_group(trip: Trip) -> List<Fare> fails Problem {
   claim if succeeds {
     result.size == groups.count and result[groups.nobody] == no_drive
+  }
+
+  claim if fails problem {
+    problem is :missing_road(from, to) and lacks_needed_road(trip, from, to)
   }
 
   // Joining a group never lowers its price, and joining with no riders changes nothing.

@@ -13,6 +13,9 @@
    parents set it. Distance and tolls are divided among families, and not among children.
 4. **Is the pickup order of families or of stops?** Of stops. If two neighbors could be picked up at
    different points of the run, they wouldn't pay the same.
+5. **Is a group's direct road needed if a detour would be cheaper?** Yes. Without the road, there's
+   no telling which is cheaper. So the roads that a group "would drive" are those from the start
+   straight through its own stops to the school, and on to `return_to`.
 
 ## Rules that must always hold
 
@@ -24,6 +27,9 @@
 5. The driver gets back what the trip cost, less their own family's share.
 6. Nobody is paid to ride, and nobody pays more than the whole trip cost.
 7. The items on my bill add up to my share, and I pay nobody else's extras.
+8. A trip that's otherwise sound is settled if it has every road that README.md asks for. If it
+   lacks one, it's refused, and the refusal names a road that some group with a rider would drive.
+9. Listing or leaving out a road that no group would drive changes nobody's bill.
 
 ## Other rules
 

@@ -36,8 +36,15 @@ with 3 if its output was lost.
 | `families` | Each one's `name`, `stop`, number of `riders`, and any `extras`, with a `name` and a `cost`. |
 | `roads` | `from`, `to`, `distance` and any `toll`. One serves both ways, unless the way back is listed. |
 
-Since smaller groups skip stops, give a road from the start to each stop that has riders, from each
-of those to every later one, and from each to the school. If one is missing, the error names it.
+Since smaller groups skip stops, give a road:
+
+- from the start to each stop that has riders,
+- from each stop that has riders to every later one that has riders,
+- from each stop that has riders to the school, and
+- from the school to `return_to`, if there is one and anybody rides.
+
+If one is missing, the error names it. A place needs no road to itself. You may list other roads,
+which are checked like the rest, but one that no group would drive changes nobody's bill.
 
 ## The library
 
@@ -86,10 +93,16 @@ These are proved of every settlement that `carpool.settle` returns:
 - No share is negative, or more than the trip's cost.
 - A bill's items add up to its total, and it has only that family's riders and extras.
 
-These are only tested, the first two against a separate slow model on generated trips:
+It's also proved that a trip which passes the checks on its families, stops and listed roads is
+refused only if it lacks one of the roads asked for above, and that the refusal names such a road.
+
+These are only tested, the first three against a separate slow model on generated trips:
 
 - Working out each group's price from the roads, including the price of the whole run.
 - That the tolls on the bills add up to those on the route. How much of one bill is called tolls,
   and how much distance, is tested on examples.
-- That a sound trip is accepted, a faulty one is refused, and the largest numbers don't overflow.
+- That a trip which lacks a needed road is always refused, and that a road which no group would
+  drive changes nobody's bill.
+- That those checks pass a sound trip and refuse a faulty one, and that settling doesn't crash, even
+  on the largest numbers.
 - Reading the JSON, and printing the report.

@@ -151,6 +151,7 @@ pub fn settle(trip: Trip) -> Settlement fails Problem {
   prove shares.sum(share => share.total.units)
     == whole_run.price + trip.families.sum(family => own_costs(trip, family)).units
   proof totals_are_fares_and_own_costs(shares)
+  proof items_add_up_to_fares(shares, fare_cents[..trip.families.size])
   prove shares.sum(share => share.for_distance.units + share.for_tolls.units) == whole_run.price
   spec driver = trip.families.find_where(family => family.name == trip.driver) else 0
   prove every j, share in shares {

@@ -17,10 +17,7 @@ const no_drive = Fare { distance: 0, price: 0, tolls: 0 }
 type StopSet = Group
 
 // Returns the places that the car really goes to, in order. There are none if nobody rides.
-pub fn driven(trip: Trip) -> List<Name> {
-  stops = stops_with_riders(trip)
-  if stops.is_empty() { [] } else { route(trip, stops, groups.everyone) }
-}
+pub fn driven(trip: Trip) -> List<Name> { route(trip, stops_with_riders(trip), groups.everyone) }
 
 pub spec fn rides(trip: Trip, member: Member) -> Bool {
   member < trip.families.size and trip.families[member].riders > 0
@@ -80,8 +77,6 @@ pub fn fares_by_group(trip: Trip) -> List<Fare> fails Problem {
   }
 
   stops = stops_with_riders(trip)
-  if stops.is_empty() { return List.filled(groups.count, no_drive) }
-
   roads = Map.of(trip.roads, road => ((road.from, road.to), road))
   direct = List.filled_by(groups.count, set => fare(trip, roads, route(trip, stops, StopSet(set))))
   homes = List.filled_by(groups.max_members, member => home(trip, stops, member))
@@ -165,15 +160,27 @@ fn cheapest(direct: [Fare], needed: StopSet) -> Fare {
   best
 }
 
-// Returns the places on the run that makes only the chosen stops. None comes twice in a row.
+// Returns the places on the run that makes only the chosen stops. None comes twice in a row. With
+// no stop there's nobody to take, so there's no run.
 fn route(trip: Trip, stops: [Name], chosen: StopSet) -> List<Name> {
+  claim every leg in 1..result.size {
+    result[leg - 1] != result[leg] and is_leg(trip, stops, result[leg - 1], result[leg])
+  }
+
   var places: List<Name> = [trip.start]
   for position, stop in stops {
+    invariant places.size >= 1 and places[0] == trip.start
+    invariant places.size == 1 or stops[..position].has(places[places.size - 1])
+    invariant every leg in 1..places.size { is_leg(trip, stops, places[leg - 1], places[leg]) }
+
     if groups.has(chosen, position) { places.push(stop) }
   }
 
+  if places.size == 1 { return [] }
   places.push(trip.school)
   if trip.return_to is some(place) { places.push(place) }
+  prove every leg in 1..places.size { is_leg(trip, stops, places[leg - 1], places[leg]) }
+  proof dedup_adds_no_leg(places)
   places.dedup()
   places
 }

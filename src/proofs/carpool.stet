@@ -15,6 +15,15 @@ proof fn totals_are_fares_and_own_costs(shares: [Share]) {
       + shares.sum(share => share.for_riders.units + share.extras.sum(extra => extra.cost).units)
 }
 
+proof fn items_add_up_to_fares(shares: [Share], fare_cents: [Int]) {
+  require shares.size == fare_cents.size
+  require every i, share in shares {
+    share.for_distance.units + share.for_tolls.units == fare_cents[i]
+  }
+
+  claim shares.sum(share => share.for_distance.units + share.for_tolls.units) == fare_cents.sum()
+}
+
 proof fn all_but_one_are_due(shares: [Share], driver: Int) {
   require 0 <= driver < shares.size
   require every j, share in shares {

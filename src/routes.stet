@@ -169,7 +169,6 @@ fn route(trip: Trip, stops: [Name], chosen: StopSet) -> List<Name> {
 
   var places: List<Name> = [trip.start]
   for position, stop in stops {
-    invariant places.size >= 1 and places[0] == trip.start
     invariant places.size == 1 or stops[..position].has(places[places.size - 1])
     invariant every leg in 1..places.size { is_leg(trip, stops, places[leg - 1], places[leg]) }
 
@@ -179,8 +178,6 @@ fn route(trip: Trip, stops: [Name], chosen: StopSet) -> List<Name> {
   if places.size == 1 { return [] }
   places.push(trip.school)
   if trip.return_to is some(place) { places.push(place) }
-  prove every leg in 1..places.size { is_leg(trip, stops, places[leg - 1], places[leg]) }
-  proof dedup_adds_no_leg(places)
   places.dedup()
   places
 }

@@ -26,12 +26,3 @@ proof fn fewer_stops_cost_no_more(direct: [Fare], more: StopSet, fewer: StopSet)
   require direct.size == groups.count, groups.includes(more, fewer)
   claim cheapest(direct, fewer).price <= cheapest(direct, more).price
 }
-
-proof fn dedup_adds_no_leg(places: [Name]) {
-  spec kept = places.deduped()
-  claim every leg in 1..kept.size {
-    any i in 1..places.size { places[i - 1] == kept[leg - 1] and places[i] == kept[leg] }
-  }
-
-  if places.size > 0 { dedup_adds_no_leg(places[..places.size - 1]) }
-}

@@ -40,7 +40,9 @@
   listed first pays the cent.
 - The distance item is what's left of a family's part after its tolls, so it can be up to two cents
   from its exact value. Either item can be negative, as when a stop takes the car off a toll road.
-- Of two routes with the same price, a group takes the direct one.
+- Of two routes with the same price, a group takes the direct one. Of two such detours, it takes the
+  one that skips the last stop at which they differ. Prices are compared in whole cents. This only
+  changes how much of a bill is called tolls.
 - Families with no riders count toward the limit of eight, but their stops need no roads.
 - Names have to match exactly, and can't be blank.
 - A trip is refused if it repeats a family, a stop or a road in one direction, if a road names an

@@ -84,6 +84,46 @@ test "a detour that leaves a toll road is credited with the toll that it saves" 
   expect settle(trip).shares.map(share => share.for_tolls) == [0.5, 0, -0.5]
 }
 
+fn tolls(trip: Trip) -> List<Money> { settle(trip).shares.map(share => share.for_tolls) }
+
+test "a detour with the same price as the direct road doesn't change what's called tolls" {
+  var trip = village()
+  trip.roads[1].distance = 4
+  trip.roads[2].toll = 1
+
+  // Alone, Ito would pay 4.00 either way: 3.00 and the toll directly, or no toll by way of Oak.
+  expect tolls(trip) == [0.34, -0.17, -0.17]
+  trip.roads[2].toll = 1.01
+  expect tolls(trip) == [0, 0, 0]
+}
+
+test "of two detours with the same price, a group takes the one that skips the later stop" {
+  var trip = village()
+  trip.roads[1] = road("Elm", "Oak", 12, 1)
+  trip.roads[2].toll = 20
+
+  // Alone, Ito would pay 9.00 by way of Farm, of Oak or of both. Only Elm to Oak has a toll, and
+  // only Diaz's direct run takes that road, alone or with Ito.
+  expect totals(trip) == [3, 3, 3]
+  expect tolls(trip) == [0, 0.5, -0.5]
+}
+
+test "the spare cent goes to the family that lost the most, wherever it's listed" {
+  var trip = village()
+  trip.running_costs.per_distance = 0.01
+  trip.roads[1].distance = 3
+  trip.roads[2].distance = 5
+
+  // The exact parts are 1 2/3, 2 2/3 and 13 2/3 cents, so the first two families pay a cent more.
+  expect totals(trip) == [0.02, 0.03, 0.13]
+  trip.roads[1].distance = 2
+
+  // Now they're 1 2/3, 2 1/6 and 14 1/6 cents, and there's one spare cent.
+  expect totals(trip) == [0.02, 0.02, 0.14]
+  trip.families.reverse()
+  expect totals(trip) == [0.14, 0.02, 0.02]
+}
+
 // Ito has no child on board, and no road joins Elm, where the run starts, to the school.
 fn favor() -> Trip {
   var trip = village()

@@ -1,8 +1,8 @@
 // Compares `settle` with a slow model on generated trips. The model calls none of the library's
-// code: it finds routes by a shortest-path search, and uses the textbook formula for Shapley
-// values.
+// code: it finds prices by a shortest-path search and tolls by ranking every route, and uses the
+// textbook formula for Shapley values.
 import random
-import ./carpool { settle }
+import ./carpool { Settlement, Share, settle }
 import ./samples { family, road }
 import ./trips { Extra, Family, Length, Money, Rate, Road, RunningCosts, Trip }
 
@@ -57,6 +57,18 @@ fn generated_trip(seed: u64) -> Trip {
   trip
 }
 
+// Here a unit of distance costs as much as a toll, and no road is long, so routes often tie.
+fn trip_with_ties(seed: u64) -> Trip {
+  var rng = random.new(seed), trip = generated_trip(seed)
+  trip.running_costs.per_distance = 1
+  for edit leg in trip.roads {
+    leg.distance = Length.units(1000 * rng.below(3))
+    leg.toll = Money.units(100 * rng.below(3))
+  }
+
+  trip
+}
+
 fn road_for(trip: Trip, from: Str, to: Str) -> Road? {
   trip.roads.first_where(leg => leg.from == from and leg.to == to)
     else trip.roads.first_where(leg => leg.from == to and leg.to == from)
@@ -89,6 +101,57 @@ fn model_price(trip: Trip, group: [Family]) -> Int {
 
 fn cheapest_to(trip: Trip, ways: [(Text, Int)], to: Str) -> Int {
   ways.map(((from, cost)) => cost + leg_cost(trip, from, to)).min() else panic("there's a start")
+}
+
+// One way to school. `calls` has the positions of its stops in the pickup order, latest first.
+data Run { calls: List<Int>, places: List<Text>, distance: Length, tolls: Int, price: Int }
+
+fn run_through(trip: Trip, positions: [Int]) -> Run {
+  var places: List<Text> = [trip.start], distance: Length = 0, tolls = 0, exact = 0
+  stops = positions.map(position => trip.pickup_order[position])
+  for next in stops + [trip.school, trip.return_to else trip.school] {
+    at = places[places.size - 1]
+    if next == at { continue }
+    leg = road_for(trip, at, next) else panic("a generated trip has every road")
+    distance += leg.distance
+    tolls += leg.toll.units
+    exact += leg_cost(trip, at, next)
+    places.push(next)
+  }
+
+  Run { calls: positions.reversed(), places, distance, tolls, price: (exact + 50_000) / 100_000 }
+}
+
+fn positions_of(trip: Trip, group: [Family]) -> List<Int> {
+  var positions = List<Int>()
+  for position, stop in trip.pickup_order {
+    if group.any(family => rides_from(family, stop)) { positions.push(position) }
+  }
+
+  positions
+}
+
+// Returns every run, cheapest first. Of two with the same price, the one that skips the last stop
+// at which they differ comes first, so a direct run comes before its detours.
+fn ranked_runs(trip: Trip) -> List<Run> {
+  var choices: List<List<Int>> = [[]]
+  for position in positions_of(trip, trip.families) {
+    choices.append(choices.map(earlier => earlier + [position]))
+  }
+
+  var runs = choices.map(positions => run_through(trip, positions))
+  runs.sort_with((a, b) => a.price < b.price or (a.price == b.price and a.calls < b.calls))
+  runs
+}
+
+fn model_run(trip: Trip, ranked: [Run], group: [Family]) -> Run {
+  needed = positions_of(trip, group)
+  if needed.is_empty() {
+    return Run { calls: [], places: [], distance: 0, tolls: 0, price: 0 }
+  }
+
+  ranked.first_where(run => needed.all(position => run.calls.has(position)))
+    else panic("one run makes every stop")
 }
 
 fn group_of(trip: Trip, subset: Int) -> List<Family> {
@@ -129,9 +192,7 @@ fn factorial(n: Int) -> Int {
 }
 
 // Returns each family's Shapley value in cents, times the factorial of the number of families.
-fn model_values(trip: Trip) -> List<Int> {
-  n = trip.families.size
-  prices = List.filled_by(1 << n, subset => model_price(trip, group_of(trip, subset)))
+fn model_values(n: Int, prices: [Int]) -> List<Int> {
   List.filled_by(n, i => {
     var value = 0
     for others in 0..1 << n {
@@ -145,24 +206,61 @@ fn model_values(trip: Trip) -> List<Int> {
   })
 }
 
-test "each bill matches the model's, to within a cent" (seed: u64) {
-  trip = generated_trip(seed)
-  settlement = settle(trip)
-  orders = factorial(trip.families.size)
-  var cost = Money.units(model_price(trip, trip.families))
-  for i, value in model_values(trip) {
-    (share, payer) = (settlement.shares[i], trip.families[i])
-    expect share.family == payer.name
-    expect ((share.for_distance + share.for_tolls).units * orders - value).abs() < orders
-    expect share.for_riders == trip.running_costs.per_rider * payer.riders
-    expect share.extras == if payer.riders > 0 { payer.extras } else { [] }
-    own = share.for_riders + share.extras.sum(extra => extra.cost)
-    expect share.total == share.for_distance + share.for_tolls + own
+// Rounds each value down. A family pays a spare cent unless they've all gone to those ahead of it,
+// who lost more, or lost the same and are listed earlier.
+fn model_parts(trip: Trip, price: fn([Family]) -> Int) -> List<Money> {
+  n = trip.families.size
+  orders = factorial(n)
+  values = model_values(n, List.filled_by(1 << n, subset => price(group_of(trip, subset))))
+  spare_cents = price(trip.families) - values.sum(value => value.floor_div(orders))
+  ranks = List.filled_by(n, i => (-values[i].floor_mod(orders), i))
+  List.filled_by(n, i => {
+    ahead = ranks.count(rank => rank < ranks[i])
+    Money.units(values[i].floor_div(orders) + if ahead < spare_cents { 1 } else { 0 })
+  })
+}
+
+fn model_settlement(trip: Trip) -> Settlement {
+  ranked = ranked_runs(trip)
+  fares = model_parts(trip, group => model_price(trip, group))
+  tolls = model_parts(trip, group => model_run(trip, ranked, group).tolls)
+  var shares = List<Share>(), cost = Money.units(model_price(trip, trip.families)), kept: Money = 0
+  for i, payer in trip.families {
+    for_riders = trip.running_costs.per_rider * payer.riders
+    own = if payer.riders == 0 { 0 } else { for_riders + payer.extras.sum(extra => extra.cost) }
     cost += own
+    if payer.name == trip.driver { kept = fares[i] + own }
+    shares.push(Share {
+      family: payer.name,
+      for_distance: fares[i] - tolls[i],
+      for_tolls: tolls[i],
+      for_riders,
+      extras: payer.extras.filter(_ => payer.riders > 0),
+      waived_extras: payer.extras.filter(_ => payer.riders == 0),
+      total: fares[i] + own,
+      due_to_driver: if payer.name == trip.driver { 0 } else { fares[i] + own },
+    })
   }
 
-  expect settlement.cost == cost
-  expect settlement.shares.sum(share => share.total) == cost
+  whole_run = model_run(trip, ranked, trip.families)
+  Settlement {
+    driver: trip.driver,
+    route: whole_run.places.map(place => trips.Name(place)),
+    distance: whole_run.distance,
+    cost,
+    shares,
+    due_to_driver: cost - kept,
+  }
+}
+
+test "a settlement is exactly the model's" (seed: u64) {
+  trip = generated_trip(seed)
+  expect settle(trip) == model_settlement(trip)
+}
+
+test "a settlement is exactly the model's when routes tie" (seed: u64) {
+  trip = trip_with_ties(seed)
+  expect settle(trip) == model_settlement(trip)
 }
 
 test "the tolls on the bills add up to those on the road that was driven" (seed: u64) {

@@ -41,6 +41,23 @@ spec fn ride_cents(share: Share) -> Int {
   share.for_distance.units + share.for_tolls.units + share.for_riders.units
 }
 
+// Whether `parts` are the first members' Shapley values in whole cents. Only one list of each size
+// can be: it adds up to the whole price, each part is less than a cent from its exact value, and
+// the spare cents go to those who come first.
+spec fn is_shapley_split(prices: Prices, parts: [Int]) -> Bool {
+  opaque
+
+  parts.sum() == prices[groups.everyone] and every i in 0..parts.size {
+    exact_i = shapley.added(prices, groups.everyone, i)
+    (parts[i] * order_count - exact_i).abs() < order_count and every j in 0..parts.size {
+      exact_j = shapley.added(prices, groups.everyone, j)
+      if parts[i] * order_count > exact_i and parts[j] * order_count <= exact_j {
+        rounding.comes_first(i, exact_i, j, exact_j)
+      }
+    }
+  }
+}
+
 pub fn settle(trip: Trip) -> Settlement fails Problem {
   // A trip whose parts agree is refused only for want of a road that's needed, which it names.
   claim if fails problem and trip.check() succeeds {
@@ -113,6 +130,18 @@ pub fn settle(trip: Trip) -> Settlement fails Problem {
       }
   }
 
+  // To the cent, a family's part of the fare is its Shapley value, and so is its part of the tolls.
+  claim if succeeds and routes.fares_by_group(trip) returns fares {
+    is_shapley_split(
+      fares.map(fare => fare.price),
+      result.shares.map(share => share.for_distance.units + share.for_tolls.units),
+    )
+      and is_shapley_split(
+        fares.map(fare => fare.tolls),
+        result.shares.map(share => share.for_tolls.units),
+      )
+  }
+
   trip.check()
   fares = routes.fares_by_group(trip)
   whole_run = fares[groups.everyone]
@@ -148,6 +177,7 @@ pub fn settle(trip: Trip) -> Settlement fails Problem {
 
   prove every share in shares { share.total >= 0 }
   proof none_exceeds_the_sum(shares)
+  proof totals_add_up(trip, shares, fare_cents[..trip.families.size])
   prove shares.sum(share => share.total.units)
     == whole_run.price + trip.families.sum(family => own_costs(trip, family)).units
   proof totals_are_fares_and_own_costs(shares)
@@ -159,6 +189,16 @@ pub fn settle(trip: Trip) -> Settlement fails Problem {
   }
 
   proof all_but_one_are_due(shares, driver)
+  proof spare_members_are_left_out(
+    prices,
+    fare_cents,
+    shares.map(share => share.for_distance.units + share.for_tolls.units),
+  )
+  proof spare_members_are_left_out(
+    fares.map(fare => fare.tolls),
+    toll_cents,
+    shares.map(share => share.for_tolls.units),
+  )
 
   Settlement {
     driver: trip.driver,
@@ -190,6 +230,8 @@ fn divide(prices: Prices) -> List<Int> {
   claim every a: Member, b: Member {
     if shapley.are_alike(prices, a, b) { result[a] - result[b] <= 1 }
   }
+
+  claim if prices[groups.nobody] == 0 { is_shapley_split(prices, result) }
 
   rounding.to_cents(shapley.values(prices))
 }

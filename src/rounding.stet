@@ -1,6 +1,13 @@
 // Rounds exact Shapley values to whole cents, without changing their total.
 import ./shapley { order_count }
 
+// Whether the value at `i` is owed a spare cent before the one at `j`. It is if it loses more by
+// being rounded down, or loses the same and is earlier.
+pub spec fn comes_first(i: Int, exact_i: Int, j: Int, exact_j: Int) -> Bool {
+  (lost_i, lost_j) = (exact_i.floor_mod(order_count), exact_j.floor_mod(order_count))
+  lost_i > lost_j or (lost_i == lost_j and i < j)
+}
+
 // Rounds every value down, and gives the spare cents to the values that lost the most. Of those
 // that lost the same, the earliest comes first. A cent is `order_count` units of `exact`.
 pub fn to_cents(exact: [Int]) -> List<Int> {
@@ -11,6 +18,22 @@ pub fn to_cents(exact: [Int]) -> List<Int> {
   // Each value moves by less than a cent, so one that's already whole stays as it is.
   claim every i in 0..exact.size {
     -order_count < exact[i] - result[i] * order_count < order_count
+  }
+
+  // No value is rounded up while one that comes first is rounded down.
+  claim every i in 0..exact.size {
+    every j in 0..exact.size {
+      if result[i] * order_count > exact[i] and result[j] * order_count <= exact[j] {
+        comes_first(i, exact[i], j, exact[j])
+      }
+    }
+  }
+
+  // A spare cent never leaves someone who owes less paying more.
+  claim every i in 0..exact.size {
+    every j in 0..exact.size {
+      if exact[i] < exact[j] { result[i] <= result[j] }
+    }
   }
 
   var cents = exact.map(value => value.floor_div(order_count))
@@ -24,6 +47,12 @@ pub fn to_cents(exact: [Int]) -> List<Int> {
     invariant lost.sum() == (spare_cents - given) * order_count
     invariant every i in 0..exact.size {
       cents[i] * order_count + lost[i] == exact[i] and -order_count < lost[i] < order_count
+    }
+
+    invariant every i in 0..exact.size {
+      every j in 0..exact.size {
+        lost[j] - lost[i] < order_count or (lost[j] - lost[i] == order_count and i < j)
+      }
     }
 
     next = lost.find_max_by(units => units) else panic("a spare cent was lost by some value")

@@ -5,6 +5,16 @@ proof fn none_exceeds_the_sum(shares: [Share]) {
   claim every share in shares { share.total <= shares.sum(each => each.total) }
 }
 
+proof fn totals_add_up(trip: Trip, shares: [Share], fare_cents: [Int]) {
+  require shares.size == trip.families.size, shares.size == fare_cents.size
+  require every i, share in shares {
+    share.total.units == fare_cents[i] + own_costs(trip, trip.families[i]).units
+  }
+
+  claim shares.sum(share => share.total.units)
+    == fare_cents.sum() + trip.families.sum(family => own_costs(trip, family)).units
+}
+
 proof fn totals_are_fares_and_own_costs(shares: [Share]) {
   require every share in shares {
     share.total.units == ride_cents(share) + share.extras.sum(extra => extra.cost).units
@@ -32,4 +42,40 @@ proof fn all_but_one_are_due(shares: [Share], driver: Int) {
 
   claim shares.sum(share => share.due_to_driver)
     == shares.sum(share => share.total) - shares[driver].total
+}
+
+proof fn spare_members_are_left_out(prices: Prices, cents: [Int], parts: [Int]) {
+  require is_shapley_split(prices, cents), parts.size <= cents.size
+  require every i in 0..cents.size {
+    cents[i] == if i < parts.size { parts[i] } else { 0 }
+  }
+
+  claim is_shapley_split(prices, parts)
+
+  prove parts == cents[..parts.size]
+  prove cents[parts.size..].sum() == 0
+}
+
+// So a claim that parts are a Shapley split leaves no cent open.
+internal proof fn only_one_split(prices: Prices, a: [Int], b: [Int]) {
+  require a.size == b.size, is_shapley_split(prices, a), is_shapley_split(prices, b)
+  claim a == b
+
+  prove every i in 0..a.size {
+    every j in 0..a.size { a[i] <= b[i] or a[j] >= b[j] }
+  }
+
+  prove (every i in 0..a.size { a[i] <= b[i] }) or (every i in 0..a.size { b[i] <= a[i] })
+
+  if every i in 0..a.size { a[i] <= b[i] } {
+    same_sum_same_parts(a, b)
+  } else {
+    same_sum_same_parts(b, a)
+  }
+}
+
+proof fn same_sum_same_parts(less: [Int], more: [Int]) {
+  require less.size == more.size, every i in 0..less.size { less[i] <= more[i] }
+  claim less.sum() <= more.sum()
+  claim if less.sum() == more.sum() { less == more }
 }

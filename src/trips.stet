@@ -76,8 +76,65 @@ pub Problem is Shown {
   }
 }
 
+// Whether the trip's parts agree. It may still lack a road.
+internal spec fn Trip.is_sound(self) -> Bool {
+  @has_sound_families() and @has_sound_pickup_order() and @has_sound_roads()
+}
+
+spec fn Trip.has_sound_families(self) -> Bool {
+  @families.all_distinct(family => family.name) and @families.any(family => family.name == @driver)
+}
+
+spec fn Trip.has_sound_pickup_order(self) -> Bool {
+  @pickup_order.all_distinct(stop => stop)
+    and @families.all(family => family.riders == 0 or @pickup_order.has(family.stop))
+}
+
+spec fn Trip.has_sound_roads(self) -> Bool {
+  @roads.all_distinct(road => (road.from, road.to))
+    and @roads.all(road => @mentions(road.from) and @mentions(road.to) and not is_costly_loop(road))
+}
+
+// Whether what the problem says about the trip's parts is true.
+internal spec fn Trip.has_fault(self, problem: Problem) -> Bool {
+  match problem {
+    :repeated_family(name) => any j, family in @families {
+      family.name == name and any i in 0..j { @families[i].name == name }
+    }
+    :unknown_driver(name) => name == @driver and @families.all(family => family.name != name)
+    :repeated_stop(name) => any j, stop in @pickup_order {
+      stop == name and any i in 0..j { @pickup_order[i] == name }
+    }
+    :not_picked_up(name, stop) => @pickup_order.all(listed => listed != stop)
+      and @families.any(family => family.name == name and family.stop == stop and family.riders > 0)
+    :unknown_place(place) =>
+      not @mentions(place) and @roads.any(road => road.from == place or road.to == place)
+    :repeated_road(from, to) => any j, road in @roads {
+      road.from == from
+        and road.to == to
+        and any i in 0..j { @roads[i].from == from and @roads[i].to == to }
+    }
+    :road_to_itself(place) => @roads.any(road => road.from == place and is_costly_loop(road))
+    :missing_road(_, _) => false
+  }
+}
+
+spec fn Trip.mentions(self, place: Text) -> Bool {
+  place == @start
+    or place == @school
+    or (@return_to is some(last) and place == last)
+    or @pickup_order.any(stop => stop == place)
+    or @families.any(family => family.stop == place)
+}
+
+spec fn is_costly_loop(road: Road) -> Bool {
+  road.from == road.to and (road.distance != 0 or road.toll != 0)
+}
+
 // Refuses a trip whose parts don't agree. A missing road is only found as the routes are priced.
 internal fn Trip.check(self) fails Problem {
+  claim succeeds == @is_sound()
+  claim if fails problem { @has_fault(problem) }
   claim if succeeds { @families.any(family => family.name == @driver) }
   claim if succeeds {
     every j in 0..@families.size {
@@ -91,8 +148,17 @@ internal fn Trip.check(self) fails Problem {
 }
 
 fn Trip.check_families(self) fails Problem {
+  claim succeeds == @has_sound_families()
+  claim if fails problem { @has_fault(problem) }
+
   var names = Set<Text>()
-  for family in @families {
+  for at, family in @families {
+    invariant every name: Text {
+      names.has(name) == any i in 0..at { @families[i].name == name }
+    }
+
+    invariant @families[..at].all_distinct(each => each.name)
+
     if not names.add(family.name) { fail :repeated_family(family.name) }
   }
 
@@ -100,8 +166,17 @@ fn Trip.check_families(self) fails Problem {
 }
 
 fn Trip.check_pickup_order(self) fails Problem {
+  claim succeeds == @has_sound_pickup_order()
+  claim if fails problem { @has_fault(problem) }
+
   var stops = Set<Text>()
-  for stop in @pickup_order {
+  for at, stop in @pickup_order {
+    invariant every name: Text {
+      stops.has(name) == any i in 0..at { @pickup_order[i] == name }
+    }
+
+    invariant @pickup_order[..at].all_distinct(each => each)
+
     if not stops.add(stop) { fail :repeated_stop(stop) }
   }
 
@@ -113,9 +188,18 @@ fn Trip.check_pickup_order(self) fails Problem {
 }
 
 fn Trip.check_roads(self) fails Problem {
+  claim succeeds == @has_sound_roads()
+  claim if fails problem { @has_fault(problem) }
+
   places = @places()
   var listed = Set<(Text, Text)>()
-  for road in @roads {
+  for at, road in @roads {
+    invariant every ends: (Text, Text) {
+      listed.has(ends) == any i in 0..at { (@roads[i].from, @roads[i].to) == ends }
+    }
+
+    invariant @roads[..at].all_distinct(each => (each.from, each.to))
+
     // If a misspelled way back were ignored, it would silently get the price of the way there.
     if not places.has(road.from) { fail :unknown_place(road.from) }
     if not places.has(road.to) { fail :unknown_place(road.to) }
@@ -129,6 +213,8 @@ fn Trip.check_roads(self) fails Problem {
 }
 
 fn Trip.places(self) -> Set<Text> {
+  claim every place: Text { result.has(place) == @mentions(place) }
+
   var places = Set<Text>()
   places.add(@start)
   places.add(@school)

@@ -7,6 +7,7 @@ import json { Json }
 import ./groups { Member }
 import ./rounding
 import ./routes
+import ./runs
 import ./shapley { Prices, order_count }
 import ./trips { Extra, Family, Length, Money, Name, Problem, Trip }
 
@@ -61,7 +62,7 @@ spec fn is_shapley_split(prices: Prices, parts: [Int]) -> Bool {
 pub fn settle(trip: Trip) -> Settlement fails Problem {
   // A trip whose parts agree is refused only for want of a road that's needed, which it names.
   claim if fails problem and trip.check() succeeds {
-    problem is :missing_road(from, to) and routes.lacks_needed_road(trip, from, to)
+    problem is :missing_road(from, to) and runs.lacks_needed_road(trip, from, to)
   }
 
   // Each family has a bill, whose items add up, and which charges only its own riders and extras.
@@ -72,6 +73,29 @@ pub fn settle(trip: Trip) -> Settlement fails Problem {
         and share.extras == (if trip.families[i].riders > 0 { trip.families[i].extras } else { [] })
         and share.total.units == ride_cents(share) + share.extras.sum(extra => extra.cost).units
     }
+  }
+
+  // A family's extras are waived just when it has nobody in the car.
+  claim if succeeds {
+    every i, share in result.shares {
+      share.waived_extras == if trip.families[i].riders == 0 { trip.families[i].extras } else { [] }
+    }
+  }
+
+  // The route makes the stops that have riders, in the pickup order.
+  claim if succeeds {
+    result.driver == trip.driver and result.route == runs.places_via(trip, runs.pickups(trip))
+  }
+
+  // No child is left behind, and everyone gets to school.
+  claim if succeeds {
+    every family in trip.families {
+      if family.riders > 0 {
+        result.route.has(family.stop) and result.route.has(trip.school)
+      }
+    }
+  } by {
+    whole_run_leaves_nobody_behind(trip)
   }
 
   // The shares add up to the trip's cost.
@@ -153,15 +177,15 @@ pub fn settle(trip: Trip) -> Settlement fails Problem {
   spec prices = fares.map(fare => fare.price)
   prove every member: Member { shapley.saves_nothing(prices, member) }
   prove every member: Member {
-    routes.rides(trip, member) or shapley.adds_nothing(prices, member)
+    runs.rides(trip, member) or shapley.adds_nothing(prices, member)
   }
 
   prove every member: Member {
-    routes.rides(trip, member) or shapley.adds_nothing(fares.map(fare => fare.tolls), member)
+    runs.rides(trip, member) or shapley.adds_nothing(fares.map(fare => fare.tolls), member)
   }
 
   prove every a: Member, b: Member {
-    if routes.ride_from_one_stop(trip, a, b) { shapley.are_alike(prices, a, b) }
+    if runs.ride_from_one_stop(trip, a, b) { shapley.are_alike(prices, a, b) }
   }
 
   prove every member in trip.families.size..groups.max_members { fare_cents[member] == 0 }

@@ -1,5 +1,8 @@
 // Prices the run for every group of families. The trip has to have passed its `check`.
 import ./groups { Group, Member }
+import ./runs {
+  chosen_stops, is_leg, lacks_needed_road, pickups, places_via, ride_from_one_stop, rides,
+}
 import ./shapley { Price }
 import ./trips { Length, Money, Name, Problem, Road, Trip }
 
@@ -17,36 +20,13 @@ const no_drive = Fare { distance: 0, price: 0, tolls: 0 }
 type StopSet = Group
 
 // Returns the places that the car really goes to, in order. There are none if nobody rides.
-pub fn driven(trip: Trip) -> List<Name> { route(trip, stops_with_riders(trip), groups.everyone) }
-
-pub spec fn rides(trip: Trip, member: Member) -> Bool {
-  member < trip.families.size and trip.families[member].riders > 0
-}
-
-pub spec fn ride_from_one_stop(trip: Trip, a: Member, b: Member) -> Bool {
-  rides(trip, a) and rides(trip, b) and trip.families[a].stop == trip.families[b].stop
-}
-
-// Whether a run that makes one or more of these stops can go straight from one place to the other.
-spec fn is_leg(trip: Trip, stops: [Text], from: Text, to: Text) -> Bool {
-  is_to_a_later_stop = any i, stop in stops { stop == to and stops[..i].has(from) }
-  (from == trip.start and stops.has(to))
-    or is_to_a_later_stop
-    or (stops.has(from) and to == trip.school)
-    or (stops.size > 0 and from == trip.school and trip.return_to is some(place) and to == place)
-}
-
-// Whether some group with a rider in it would drive this road, and it isn't listed either way.
-pub spec fn lacks_needed_road(trip: Trip, from: Text, to: Text) -> Bool {
-  stops = trip.pickup_order.filter(
-    stop => trip.families.any(family => family.riders > 0 and family.stop == stop)
-  )
-
-  is_listed = any road in trip.roads {
-    (road.from, road.to) == (from, to) or (road.from, road.to) == (to, from)
+pub fn driven(trip: Trip) -> List<Name> {
+  claim if trip.is_sound() { result == places_via(trip, pickups(trip)) } by {
+    pickups_fit_a_set(trip)
+    all_are_chosen(pickups(trip), groups.everyone)
   }
 
-  from != to and is_leg(trip, stops, from, to) and not is_listed
+  route(trip, stops_with_riders(trip), groups.everyone)
 }
 
 // Returns the fare for each group, whose members are positions in `trip.families`.
@@ -163,12 +143,14 @@ fn cheapest(direct: [Fare], needed: StopSet) -> Fare {
 // Returns the places on the run that makes only the chosen stops. None comes twice in a row. With
 // no stop there's nobody to take, so there's no run.
 fn route(trip: Trip, stops: [Name], chosen: StopSet) -> List<Name> {
+  claim result == places_via(trip, chosen_stops(stops, chosen))
   claim every leg in 1..result.size {
     result[leg - 1] != result[leg] and is_leg(trip, stops, result[leg - 1], result[leg])
   }
 
   var places: List<Name> = [trip.start]
   for position, stop in stops {
+    invariant places == [trip.start] + chosen_stops(stops[..position], chosen)
     invariant places.size == 1 or stops[..position].has(places[places.size - 1])
     invariant every leg in 1..places.size { is_leg(trip, stops, places[leg - 1], places[leg]) }
 

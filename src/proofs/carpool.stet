@@ -79,3 +79,24 @@ proof fn same_sum_same_parts(less: [Int], more: [Int]) {
   claim less.sum() <= more.sum()
   claim if less.sum() == more.sum() { less == more }
 }
+
+proof fn whole_run_leaves_nobody_behind(trip: Trip) {
+  spec route = runs.places_via(trip, runs.pickups(trip))
+  claim if trip.is_sound() {
+    every family in trip.families {
+      if family.riders > 0 { route.has(family.stop) and route.has(trip.school) }
+    }
+  } by {
+    prove every family in trip.families {
+      if family.riders > 0 { runs.pickups(trip).has(family.stop) }
+    }
+
+    run_makes_its_stops(trip, runs.pickups(trip))
+  }
+}
+
+proof fn run_makes_its_stops(trip: Trip, stops: [Name]) {
+  claim every stop in stops {
+    runs.places_via(trip, stops).has(stop) and runs.places_via(trip, stops).has(trip.school)
+  }
+}

@@ -4,7 +4,7 @@
 pub module
 
 import json { Json }
-import ./groups { Member }
+import ./groups { Group, Member }
 import ./rounding
 import ./routes
 import ./runs
@@ -137,6 +137,22 @@ pub fn settle(trip: Trip) -> Settlement fails Problem {
           share.due_to_driver == if j == i { 0 } else { share.total }
         }
     }
+  }
+
+  // The distance, the tolls and the cost are those of the roads along the route.
+  claim if succeeds {
+    result.distance.units == runs.distance_along(trip, result.route)
+      and result.shares.sum(share => share.for_tolls.units) == runs.tolls_along(trip, result.route)
+      and result.cost.units
+        == runs.price_along(trip, result.route) + result.shares.sum(
+          share => share.for_riders.units + share.extras.sum(extra => extra.cost).units
+        )
+  }
+
+  // Each group's fare, which the next two claims start from, is that of its cheapest run.
+  claim if succeeds {
+    routes.fares_by_group(trip) returns fares
+      and every group: Group { routes.is_fare_of(trip, group, fares[group]) }
   }
 
   // The trip costs the whole run's fare, plus riders and extras. A family's part of that fare is

@@ -31,6 +31,7 @@ pub fn union(a: Group, b: Group) -> Group {
 
 pub fn includes(whole: Group, part: Group) -> Bool {
   claim result == every member in 0..max_members { has(whole, member) or not has(part, member) }
+  claim if result { part <= whole }
 
   (whole & part) == part
 }

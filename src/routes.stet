@@ -29,6 +29,27 @@ pub fn driven(trip: Trip) -> List<Name> {
   route(trip, stops_with_riders(trip), groups.everyone)
 }
 
+pub spec fn is_fare_along(trip: Trip, places: [Name], fare: Fare) -> Bool {
+  opaque
+
+  fare.distance.units == runs.distance_along(trip, places)
+    and fare.tolls == runs.tolls_along(trip, places)
+    and fare.price == runs.price_along(trip, places)
+}
+
+// Whether it's the fare for a group's best run. A group with no riders has no run.
+pub spec fn is_fare_of(trip: Trip, group: Group, fare: Fare) -> Bool {
+  opaque
+
+  if not runs.has_riders(trip, group) {
+    return fare.distance == 0 and fare.price == 0 and fare.tolls == 0
+  }
+
+  any set: StopSet {
+    runs.is_best_run(trip, set, group) and is_fare_along(trip, runs.places_on(trip, set), fare)
+  }
+}
+
 // Returns the fare for each group, whose members are positions in `trip.families`.
 pub fn fares_by_group(trip: Trip) -> List<Fare> fails Problem {
   claim if succeeds {
@@ -37,6 +58,14 @@ pub fn fares_by_group(trip: Trip) -> List<Fare> fails Problem {
 
   claim if fails problem {
     problem is :missing_road(from, to) and lacks_needed_road(trip, from, to)
+  }
+
+  claim if succeeds and trip.is_sound() {
+    every group: Group { is_fare_of(trip, group, result[group]) }
+  }
+
+  claim if succeeds and trip.is_sound() {
+    is_fare_along(trip, places_via(trip, pickups(trip)), result[groups.everyone])
   }
 
   // Joining a group never lowers its price, and joining with no riders changes nothing.
@@ -57,15 +86,65 @@ pub fn fares_by_group(trip: Trip) -> List<Fare> fails Problem {
   }
 
   stops = stops_with_riders(trip)
-  roads = Map.of(trip.roads, road => ((road.from, road.to), road))
-  direct = List.filled_by(groups.count, set => fare(trip, roads, route(trip, stops, StopSet(set))))
+  direct = direct_fares(trip, stops)
   homes = List.filled_by(groups.max_members, member => home(trip, stops, member))
-  cheapest_by_group(direct, homes)
+  prove are_homes(trip, homes)
+  fares = cheapest_by_group(direct, homes)
+  prove every group: Group {
+    if trip.is_sound() { is_fare_of(trip, group, fares[group]) }
+  } by {
+    cheapest_is_best(trip, direct, homes, group, fares[group])
+  }
+
+  proof everyone_takes_the_whole_run(trip, fares[groups.everyone])
+  fares
+}
+
+// Returns the fare for each set of stops, on the run that makes just those.
+fn direct_fares(trip: Trip, stops: [Name]) -> List<Fare> fails Problem {
+  proved require stops == pickups(trip)
+  claim if succeeds { result.size == groups.count }
+  claim if succeeds and trip.is_sound() { are_direct_fares(trip, result) }
+  claim if fails problem {
+    problem is :missing_road(from, to) and lacks_needed_road(trip, from, to)
+  }
+
+  roads = roads_by_ends(trip)
+  var fares = List<Fare>()
+  for set in 0..groups.count {
+    invariant fares.size == set
+    invariant every done in 0..set {
+      if trip.is_sound() {
+        is_fare_along(trip, runs.places_on(trip, StopSet(done)), fares[done])
+      }
+    }
+
+    places = route(trip, stops, StopSet(set))
+    prove places == runs.places_on(trip, StopSet(set))
+    fares.push(fare(trip, roads, places))
+  }
+
+  fares
+}
+
+spec fn is_index_of(trip: Trip, roads: Map<(Name, Name), Road>) -> Bool {
+  every from: Name, to: Name { roads.get((from, to)) == runs.listed_road(trip, from, to) }
+}
+
+fn roads_by_ends(trip: Trip) -> Map<(Name, Name), Road> {
+  claim if trip.is_sound() { is_index_of(trip, result) }
+  claim every road in trip.roads { result.has((road.from, road.to)) }
+
+  Map.of(trip.roads, road => ((road.from, road.to), road))
 }
 
 fn cheapest_by_group(direct: [Fare], homes: [StopSet]) -> List<Fare> {
   require direct.size == groups.count, homes.size == groups.max_members
   claim result.size == groups.count and result[groups.nobody] == no_drive
+  claim every group: Group {
+    is_cheapest(direct, stops_needed(homes, group), result[group])
+  }
+
   claim every group: Group, member: Member {
     result[groups.minus(group, member)].price <= result[group].price
       and (homes[member] != groups.nobody or result[groups.minus(group, member)] == result[group])
@@ -131,10 +210,24 @@ fn cheapest(direct: [Fare], needed: StopSet) -> Fare {
   claim needed == groups.nobody
     or any set: StopSet { groups.includes(set, needed) and result == direct[set] }
 
+  claim is_cheapest(direct, needed, result)
+
   if needed == groups.nobody { return no_drive }
   var best = direct[needed]
+  spec var best_set = needed
   for set, other in direct {
-    if groups.includes(StopSet(set), needed) and other.price < best.price { best = other }
+    invariant groups.includes(best_set, needed) and best == direct[best_set]
+    invariant best_set == needed or best_set < set
+    invariant every seen: StopSet {
+      if seen < set and groups.includes(seen, needed) {
+        best.price < direct[seen].price or (best.price == direct[seen].price and best_set <= seen)
+      }
+    }
+
+    if groups.includes(StopSet(set), needed) and other.price < best.price {
+      best = other
+      spec best_set = StopSet(set)
+    }
   }
 
   best
@@ -166,8 +259,23 @@ fn route(trip: Trip, stops: [Name], chosen: StopSet) -> List<Name> {
 
 // The running cost is rounded once for the whole route, and half a cent goes up.
 fn fare(trip: Trip, roads: Map<(Name, Name), Road>, places: [Name]) -> Fare fails Problem {
+  claim if succeeds and is_index_of(trip, roads) { is_fare_along(trip, places, result) }
+  claim if fails problem {
+    problem is :missing_road(from, to)
+      and not roads.has((from, to))
+      and not roads.has((to, from))
+      and any leg in 1..places.size { places[leg - 1] == from and places[leg] == to }
+  }
+
   var distance: Length = 0, tolls: Money = 0
   for leg in 1..places.size {
+    invariant if is_index_of(trip, roads) and places.size > 0 {
+      distance.units == runs.distance_along(trip, places[..leg])
+        and tolls.units == runs.tolls_along(trip, places[..leg])
+    }
+
+    invariant distance >= 0
+
     (from, to) = (places[leg - 1], places[leg])
     road = roads.get((from, to)) else roads.get((to, from)) else fail :missing_road(from, to)
     distance += road.distance
@@ -176,5 +284,12 @@ fn fare(trip: Trip, roads: Map<(Name, Name), Road>, places: [Name]) -> Fare fail
 
   exact = ExactCost.units(distance.units * trip.running_costs.per_distance.units)
   running = Money.from_decimal(exact, :half_up) else panic("fewer places always fit")
+  prove places[..places.size] == places
+  prove if is_index_of(trip, roads) {
+    distance.units == runs.distance_along(trip, places)
+      and tolls.units == runs.tolls_along(trip, places)
+  }
+
+  prove running.units == (exact.units + 50_000) / 100_000
   Fare { distance, price: (running + tolls).units, tolls: tolls.units }
 }

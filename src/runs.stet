@@ -1,7 +1,7 @@
-// Says what a run is, in the terms that the claims use. These definitions are never built, and call
-// none of the code that finds routes, so a slip there can't change them too.
+// Says what a run is and what it costs, in the terms that the claims use. These definitions are
+// never built, and call none of the code that finds routes, so a slip there can't change them too.
 import ./groups { Group, Member }
-import ./trips { Name, Trip }
+import ./trips { Name, Road, Trip }
 
 // The stops where somebody gets in, in the pickup order.
 pub spec fn pickups(trip: Trip) -> [Name] {
@@ -29,12 +29,73 @@ pub spec fn chosen_stops(stops: [Name], set: Group) -> [Name] {
   }
 }
 
+// The places on the run that makes a set of the pickups.
+pub spec fn places_on(trip: Trip, set: Group) -> [Name] {
+  places_via(trip, chosen_stops(pickups(trip), set))
+}
+
+pub spec fn listed_road(trip: Trip, from: Name, to: Name) -> Road? {
+  trip.roads.first_where(road => road.from == from and road.to == to)
+}
+
+// A road serves both ways, unless the way back is listed.
+pub spec fn road_taken(trip: Trip, from: Name, to: Name) -> Road? {
+  listed_road(trip, from, to) else listed_road(trip, to, from)
+}
+
+// In thousandths of a unit.
+pub spec fn distance_along(trip: Trip, places: [Name]) -> Int {
+  if places.size < 2 { return 0 }
+  last = places.size - 1
+  road = road_taken(trip, places[last - 1], places[last])
+  distance_along(trip, places[..last]) + (road?.distance.units else 0)
+}
+
+// In cents.
+pub spec fn tolls_along(trip: Trip, places: [Name]) -> Int {
+  if places.size < 2 { return 0 }
+  last = places.size - 1
+  road = road_taken(trip, places[last - 1], places[last])
+  tolls_along(trip, places[..last]) + (road?.toll.units else 0)
+}
+
+// In cents. A distance times a rate is in hundred-thousandths of a cent, and half a cent goes up.
+pub spec fn price_along(trip: Trip, places: [Name]) -> Int {
+  running = distance_along(trip, places) * trip.running_costs.per_distance.units
+  (running + 50_000) / 100_000 + tolls_along(trip, places)
+}
+
 pub spec fn rides(trip: Trip, member: Member) -> Bool {
   member < trip.families.size and trip.families[member].riders > 0
 }
 
 pub spec fn ride_from_one_stop(trip: Trip, a: Member, b: Member) -> Bool {
   rides(trip, a) and rides(trip, b) and trip.families[a].stop == trip.families[b].stop
+}
+
+pub spec fn has_riders(trip: Trip, group: Group) -> Bool {
+  any member in 0..groups.max_members { groups.has(group, member) and rides(trip, member) }
+}
+
+// Whether the run that makes a set of the pickups leaves none of a group's riders behind.
+pub spec fn serves(trip: Trip, set: Group, group: Group) -> Bool {
+  every member in 0..groups.max_members {
+    if groups.has(group, member) and rides(trip, member) {
+      chosen_stops(pickups(trip), set).has(trip.families[member].stop)
+    }
+  }
+}
+
+// Whether it's the cheapest run that serves the group. A tie goes to the lower set, which is the
+// one that skips the last stop at which they differ. So the direct run wins any tie that it's in.
+pub spec fn is_best_run(trip: Trip, set: Group, group: Group) -> Bool {
+  price = price_along(trip, places_on(trip, set))
+  serves(trip, set, group) and every other: Group {
+    other_price = price_along(trip, places_on(trip, other))
+    if serves(trip, other, group) {
+      price < other_price or (price == other_price and set <= other)
+    }
+  }
 }
 
 // Whether a run that makes one or more of these stops can go straight from one place to the other.

@@ -42,3 +42,109 @@ proof fn all_are_chosen(stops: [Name], set: StopSet) {
     every position in 0..stops.size { groups.has(set, position) }
   claim chosen_stops(stops, set) == stops
 }
+
+spec fn are_direct_fares(trip: Trip, direct: [Fare]) -> Bool {
+  direct.size == groups.count
+    and every set: StopSet { is_fare_along(trip, runs.places_on(trip, set), direct[set]) }
+}
+
+spec fn are_homes(trip: Trip, homes: [StopSet]) -> Bool {
+  homes.size == groups.max_members and every member in 0..groups.max_members {
+    if rides(trip, member) {
+      any position in 0..min(pickups(trip).size, groups.max_members) {
+        pickups(trip)[position] == trip.families[member].stop
+          and homes[member] == groups.plus(groups.nobody, position)
+      }
+    } else {
+      homes[member] == groups.nobody
+    }
+  }
+}
+
+spec fn is_cheapest(direct: [Fare], needed: StopSet, fare: Fare) -> Bool {
+  if needed == groups.nobody { return fare == no_drive }
+  direct.size == groups.count and any set: StopSet {
+    groups.includes(set, needed) and fare == direct[set] and every other: StopSet {
+      if groups.includes(other, needed) {
+        fare.price < direct[other].price or (fare.price == direct[other].price and set <= other)
+      }
+    }
+  }
+}
+
+proof fn chosen_by_position(stops: [Name], set: StopSet) {
+  require stops.size <= groups.max_members
+  claim every stop: Name {
+    chosen_stops(stops, set).has(stop)
+      == any position in 0..stops.size { stops[position] == stop and groups.has(set, position) }
+  }
+
+  if stops.size > 0 { chosen_by_position(stops[..stops.size - 1], set) }
+}
+
+proof fn serves_if_it_makes_the_needed_stops(
+  trip: Trip,
+  homes: [StopSet],
+  set: StopSet,
+  group: Group,
+) {
+  require trip.is_sound(), are_homes(trip, homes)
+  claim runs.serves(trip, set, group) == groups.includes(set, stops_needed(homes, group))
+
+  pickups_fit_a_set(trip)
+  chosen_by_position(pickups(trip), set)
+  prove every member in 0..groups.max_members {
+    if rides(trip, member) {
+      chosen_stops(pickups(trip), set).has(trip.families[member].stop)
+        == groups.includes(set, homes[member])
+    }
+  }
+}
+
+proof fn only_riders_need_stops(trip: Trip, homes: [StopSet], group: Group) {
+  require are_homes(trip, homes)
+  claim runs.has_riders(trip, group) == (stops_needed(homes, group) != groups.nobody)
+
+  if not runs.has_riders(trip, group) {
+    groups.same_members(stops_needed(homes, group), groups.nobody)
+  }
+}
+
+proof fn cheapest_is_best(trip: Trip, direct: [Fare], homes: [StopSet], group: Group, fare: Fare) {
+  require trip.is_sound(), are_direct_fares(trip, direct), are_homes(trip, homes)
+  require is_cheapest(direct, stops_needed(homes, group), fare)
+  claim is_fare_of(trip, group, fare)
+
+  only_riders_need_stops(trip, homes, group)
+  prove every set: StopSet {
+    runs.serves(trip, set, group) == groups.includes(set, stops_needed(homes, group))
+  } by {
+    serves_if_it_makes_the_needed_stops(trip, homes, set, group)
+  }
+}
+
+proof fn everyone_takes_the_whole_run(trip: Trip, fare: Fare) {
+  claim if trip.is_sound() and is_fare_of(trip, groups.everyone, fare) {
+    is_fare_along(trip, places_via(trip, pickups(trip)), fare)
+  }
+
+  if trip.is_sound() {
+    pickups_fit_a_set(trip)
+    prove every stop in pickups(trip) {
+      any member in 0..groups.max_members {
+        rides(trip, member) and trip.families[member].stop == stop
+      }
+    }
+
+    prove runs.has_riders(trip, groups.everyone) or pickups(trip).size == 0
+    prove every set: StopSet {
+      if runs.serves(trip, set, groups.everyone) {
+        chosen_stops(pickups(trip), set) == pickups(trip)
+      }
+    } by {
+      chosen_by_position(pickups(trip), set)
+      prove every stop in pickups(trip) { chosen_stops(pickups(trip), set).has(stop) }
+      all_are_chosen(pickups(trip), set)
+    }
+  }
+}

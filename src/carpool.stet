@@ -60,6 +60,12 @@ spec fn is_shapley_split(prices: Prices, parts: [Int]) -> Bool {
 }
 
 pub fn settle(trip: Trip) -> Settlement fails Problem {
+  // A trip is settled just when its parts agree and it has every road that's needed.
+  claim succeeds == (trip.is_sound() and runs.has_needed_roads(trip))
+
+  // If its parts don't agree, the refusal names a fault that it really has.
+  claim if fails problem and not trip.is_sound() { trip.has_fault(problem) }
+
   // A trip whose parts agree is refused only for want of a road that's needed, which it names.
   claim if fails problem and trip.check() succeeds {
     problem is :missing_road(from, to) and runs.lacks_needed_road(trip, from, to)

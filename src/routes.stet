@@ -60,6 +60,7 @@ pub fn fares_by_group(trip: Trip) -> List<Fare> fails Problem {
     problem is :missing_road(from, to) and lacks_needed_road(trip, from, to)
   }
 
+  claim if succeeds and trip.is_sound() { runs.has_needed_roads(trip) }
   claim if succeeds and trip.is_sound() {
     every group: Group { is_fare_of(trip, group, result[group]) }
   }
@@ -105,6 +106,7 @@ fn direct_fares(trip: Trip, stops: [Name]) -> List<Fare> fails Problem {
   proved require stops == pickups(trip)
   claim if succeeds { result.size == groups.count }
   claim if succeeds and trip.is_sound() { are_direct_fares(trip, result) }
+  claim if succeeds and trip.is_sound() { runs.has_needed_roads(trip) }
   claim if fails problem {
     problem is :missing_road(from, to) and lacks_needed_road(trip, from, to)
   }
@@ -119,11 +121,16 @@ fn direct_fares(trip: Trip, stops: [Name]) -> List<Fare> fails Problem {
       }
     }
 
+    invariant every done in 0..set {
+      if trip.is_sound() { has_roads_along(trip, runs.places_on(trip, StopSet(done))) }
+    }
+
     places = route(trip, stops, StopSet(set))
     prove places == runs.places_on(trip, StopSet(set))
     fares.push(fare(trip, roads, places))
   }
 
+  proof if trip.is_sound() { each_needed_road_is_on_a_run(trip) }
   fares
 }
 
@@ -260,6 +267,7 @@ fn route(trip: Trip, stops: [Name], chosen: StopSet) -> List<Name> {
 // The running cost is rounded once for the whole route, and half a cent goes up.
 fn fare(trip: Trip, roads: Map<(Name, Name), Road>, places: [Name]) -> Fare fails Problem {
   claim if succeeds and is_index_of(trip, roads) { is_fare_along(trip, places, result) }
+  claim if succeeds and is_index_of(trip, roads) { has_roads_along(trip, places) }
   claim if fails problem {
     problem is :missing_road(from, to)
       and not roads.has((from, to))

@@ -115,3 +115,9 @@ pub spec fn lacks_needed_road(trip: Trip, from: Text, to: Text) -> Bool {
 
   from != to and is_leg(trip, pickups(trip), from, to) and not is_listed
 }
+
+pub spec fn has_needed_roads(trip: Trip) -> Bool {
+  opaque
+
+  every from: Text, to: Text { not lacks_needed_road(trip, from, to) }
+}

@@ -148,3 +148,81 @@ proof fn everyone_takes_the_whole_run(trip: Trip, fare: Fare) {
     }
   }
 }
+
+spec fn is_joined(trip: Trip, from: Name, to: Name) -> Bool {
+  from == to or runs.road_taken(trip, from, to) is not none
+}
+
+spec fn has_roads_along(trip: Trip, places: [Name]) -> Bool {
+  every leg in 1..places.size { is_joined(trip, places[leg - 1], places[leg]) }
+}
+
+proof fn staying_put_needs_no_road(trip: Trip, places: [Name]) {
+  claim if has_roads_along(trip, places.deduped()) { has_roads_along(trip, places) }
+
+  if places.size > 0 { staying_put_needs_no_road(trip, places[..places.size - 1]) }
+}
+
+// The set of two stops, or of one if they're the same.
+spec fn pair(first: Member, second: Member) -> StopSet {
+  claim every position in 0..groups.max_members {
+    groups.has(result, position) == (position == first or position == second)
+  }
+
+  groups.plus(groups.plus(groups.nobody, first), second)
+}
+
+proof fn pair_is_chosen(stops: [Name], first: Member, second: Member) {
+  require first <= second
+  claim chosen_stops(stops, pair(first, second))
+    == (if first < stops.size { [stops[first]] } else { [] })
+      + if first < second < stops.size { [stops[second]] } else { [] }
+
+  if stops.size > 0 { pair_is_chosen(stops[..stops.size - 1], first, second) }
+}
+
+proof fn pair_has_its_roads(trip: Trip, first: Member, second: Member) {
+  spec stops = pickups(trip)
+
+  require first <= second < stops.size,
+    has_roads_along(trip, runs.places_on(trip, pair(first, second)))
+
+  claim is_joined(trip, trip.start, stops[first])
+    and is_joined(trip, stops[first], stops[second])
+    and is_joined(trip, stops[second], trip.school)
+  claim if trip.return_to is some(place) { is_joined(trip, trip.school, place) }
+
+  pair_is_chosen(stops, first, second)
+  chosen = chosen_stops(stops, pair(first, second))
+  to_school = [trip.start] + chosen + [trip.school]
+  places = if trip.return_to is some(place) { to_school + [place] } else { to_school }
+  staying_put_needs_no_road(trip, places)
+  prove has_roads_along(trip, places)
+  prove is_joined(trip, places[0], places[1]) and is_joined(trip, places[1], places[2])
+  prove is_joined(trip, places[chosen.size], places[chosen.size + 1])
+  prove is_joined(trip, places[places.size - 2], places[places.size - 1])
+}
+
+// Every road that's asked for is on a run that makes one stop or two.
+proof fn each_needed_road_is_on_a_run(trip: Trip) {
+  require trip.is_sound(), every set: StopSet { has_roads_along(trip, runs.places_on(trip, set)) }
+  claim runs.has_needed_roads(trip)
+
+  stops = pickups(trip)
+  pickups_fit_a_set(trip)
+  prove every i in 0..stops.size {
+    is_joined(trip, trip.start, stops[i])
+      and is_joined(trip, stops[i], trip.school)
+      and if trip.return_to is some(place) { is_joined(trip, trip.school, place) }
+  } by {
+    pair_has_its_roads(trip, i, i)
+  }
+
+  prove every j in 0..stops.size {
+    every i in 0..j { is_joined(trip, stops[i], stops[j]) }
+  } by {
+    pair_has_its_roads(trip, i, j)
+  }
+
+  prove every from: Text, to: Text { not lacks_needed_road(trip, from, to) }
+}

@@ -256,6 +256,30 @@ pub fn settle(trip: Trip) -> Settlement fails Problem {
   }
 }
 
+// Listing, changing or leaving out a road that no group would drive changes nobody's bill.
+pub proof fn undriven_roads_change_no_bill(trip: Trip, other: Trip) {
+  require runs.differ_in_undriven_roads(trip, other)
+  claim if settle(trip) returns a and settle(other) returns b { a.shares == b.shares }
+
+  if routes.fares_by_group(trip) returns fares
+      and routes.fares_by_group(other) returns others
+      and settle(trip) returns a
+      and settle(other) returns b {
+    prove every group in 0..groups.count { fares[group] == others[group] } by {
+      routes.undriven_roads_change_no_fare(trip, other, Group(group), fares[group], others[group])
+    }
+
+    prove fares == others
+    same_fares_same_bills(
+      fares.map(fare => fare.price),
+      fares.map(fare => fare.tolls),
+      a.shares,
+      b.shares,
+    )
+    prove every i in 0..a.shares.size { a.shares[i] == b.shares[i] }
+  }
+}
+
 // Returns each member's Shapley value in whole cents.
 fn divide(prices: Prices) -> List<Int> {
   claim result.size == groups.max_members

@@ -121,3 +121,12 @@ pub spec fn has_needed_roads(trip: Trip) -> Bool {
 
   every from: Text, to: Text { not lacks_needed_road(trip, from, to) }
 }
+
+// Whether two trips are the same, apart from roads that no group would drive.
+pub spec fn differ_in_undriven_roads(trip: Trip, other: Trip) -> Bool {
+  other == Trip { ..trip, roads: other.roads } and every from: Name, to: Name {
+    if from != to and is_leg(trip, pickups(trip), from, to) {
+      road_taken(trip, from, to) == road_taken(other, from, to)
+    }
+  }
+}

@@ -100,3 +100,25 @@ proof fn run_makes_its_stops(trip: Trip, stops: [Name]) {
     runs.places_via(trip, stops).has(stop) and runs.places_via(trip, stops).has(trip.school)
   }
 }
+
+proof fn same_fares_same_bills(prices: Prices, tolls: Prices, a: [Share], b: [Share]) {
+  require a.size == b.size
+  require is_shapley_split(prices, a.map(share => share.for_distance.units + share.for_tolls.units))
+  require is_shapley_split(prices, b.map(share => share.for_distance.units + share.for_tolls.units))
+  require is_shapley_split(tolls, a.map(share => share.for_tolls.units))
+  require is_shapley_split(tolls, b.map(share => share.for_tolls.units))
+  claim every i in 0..a.size {
+    a[i].for_distance == b[i].for_distance and a[i].for_tolls == b[i].for_tolls
+  }
+
+  only_one_split(
+    prices,
+    a.map(share => share.for_distance.units + share.for_tolls.units),
+    b.map(share => share.for_distance.units + share.for_tolls.units),
+  )
+  only_one_split(
+    tolls,
+    a.map(share => share.for_tolls.units),
+    b.map(share => share.for_tolls.units),
+  )
+}

@@ -226,3 +226,96 @@ proof fn each_needed_road_is_on_a_run(trip: Trip) {
 
   prove every from: Text, to: Text { not lacks_needed_road(trip, from, to) }
 }
+
+proof fn same_roads_same_costs(trip: Trip, other: Trip, places: [Name]) {
+  require every leg in 1..places.size {
+    runs.road_taken(trip, places[leg - 1], places[leg])
+      == runs.road_taken(other, places[leg - 1], places[leg])
+  }
+
+  claim runs.distance_along(trip, places) == runs.distance_along(other, places)
+  claim runs.tolls_along(trip, places) == runs.tolls_along(other, places)
+
+  if places.size > 1 {
+    same_roads_same_costs(trip, other, places[..places.size - 1])
+  }
+}
+
+spec fn has_only_legs(trip: Trip, stops: [Name], places: [Name]) -> Bool {
+  every leg in 1..places.size { is_leg(trip, stops, places[leg - 1], places[leg]) }
+}
+
+proof fn pickups_are_in_order(trip: Trip, stops: [Name], count: Int, set: StopSet) {
+  require 0 <= count <= stops.size
+  decreases count
+
+  spec chosen = chosen_stops(stops[..count], set)
+  claim every stop in chosen { stops[..count].has(stop) }
+  claim has_only_legs(trip, stops, [trip.start] + chosen)
+
+  if count > 0 {
+    pickups_are_in_order(trip, stops, count - 1, set)
+    prove stops[..count][..count - 1] == stops[..count - 1]
+  }
+}
+
+proof fn staying_put_adds_no_leg(trip: Trip, stops: [Name], places: [Name]) {
+  require has_only_legs(trip, stops, places)
+  claim has_only_legs(trip, stops, places.deduped())
+
+  if places.size > 0 {
+    staying_put_adds_no_leg(trip, stops, places[..places.size - 1])
+  }
+}
+
+proof fn runs_take_needed_roads(trip: Trip, set: StopSet) {
+  spec places = runs.places_on(trip, set)
+  claim every leg in 1..places.size { places[leg - 1] != places[leg] }
+  claim has_only_legs(trip, pickups(trip), places)
+
+  stops = pickups(trip)
+  pickups_are_in_order(trip, stops, stops.size, set)
+  prove stops[..stops.size] == stops
+  if chosen_stops(stops, set).size > 0 {
+    to_school = [trip.start] + chosen_stops(stops, set) + [trip.school]
+    prove has_only_legs(trip, stops, to_school)
+    staying_put_adds_no_leg(
+      trip,
+      stops,
+      if trip.return_to is some(place) { to_school + [place] } else { to_school },
+    )
+  }
+}
+
+pub proof fn undriven_roads_change_no_fare(
+  trip: Trip,
+  other: Trip,
+  group: Group,
+  a: Fare,
+  b: Fare,
+) {
+  require runs.differ_in_undriven_roads(trip, other),
+    is_fare_of(trip, group, a),
+    is_fare_of(other, group, b)
+  claim a == b
+
+  prove pickups(trip) == pickups(other)
+  prove every set: StopSet { runs.places_on(trip, set) == runs.places_on(other, set) }
+  prove every set: StopSet {
+    runs.serves(trip, set, group) == runs.serves(other, set, group)
+  }
+
+  prove every set: StopSet {
+    places = runs.places_on(trip, set)
+    runs.distance_along(trip, places) == runs.distance_along(other, places)
+      and runs.tolls_along(trip, places) == runs.tolls_along(other, places)
+      and runs.price_along(trip, places) == runs.price_along(other, places)
+  } by {
+    runs_take_needed_roads(trip, set)
+    same_roads_same_costs(trip, other, runs.places_on(trip, set))
+  }
+
+  prove every set: StopSet, rival: StopSet {
+    if runs.is_best_run(trip, set, group) and runs.is_best_run(other, rival, group) { set == rival }
+  }
+}

@@ -60,6 +60,9 @@ spec fn is_shapley_split(prices: Prices, parts: [Int]) -> Bool {
 }
 
 pub fn settle(trip: Trip) -> Settlement fails Problem {
+  // No trip crashes it, even one with the largest numbers.
+  claim never panics
+
   // A trip is settled just when its parts agree and it has every road that's needed.
   claim succeeds == (trip.is_sound() and runs.has_needed_roads(trip))
 
@@ -246,12 +249,20 @@ pub fn settle(trip: Trip) -> Settlement fails Problem {
     shares.map(share => share.for_tolls.units),
   )
 
+  prove every family in trip.families { 0 <= own_costs(trip, family) <= max_own_costs }
+  proof sum_bounds(trip.families, family => own_costs(trip, family).units, 0, max_own_costs.units)
+  prove every share in shares {
+    0 <= share.due_to_driver.units <= max_own_costs.units + shapley.max_price
+  }
+
+  prove shares.size <= groups.max_members
+
   Settlement {
     driver: trip.driver,
     route: routes.driven(trip),
     distance: whole_run.distance,
     cost: Money.units(whole_run.price) + trip.families.sum(family => own_costs(trip, family)),
-    due_to_driver: shares.sum(share => share.due_to_driver),
+    due_to_driver: total_due(shares),
     shares,
   }
 }
@@ -261,7 +272,9 @@ pub proof fn undriven_roads_change_no_bill(trip: Trip, other: Trip) {
   require runs.differ_in_undriven_roads(trip, other)
   claim if settle(trip) returns a and settle(other) returns b { a.shares == b.shares }
 
-  if routes.fares_by_group(trip) returns fares
+  if trip.is_sound()
+      and other.is_sound()
+      and routes.fares_by_group(trip) returns fares
       and routes.fares_by_group(other) returns others
       and settle(trip) returns a
       and settle(other) returns b {
@@ -282,7 +295,12 @@ pub proof fn undriven_roads_change_no_bill(trip: Trip, other: Trip) {
 
 // Returns each member's Shapley value in whole cents.
 fn divide(prices: Prices) -> List<Int> {
+  claim never panics
   claim result.size == groups.max_members
+  claim every member: Member { result[member].abs() <= shapley.max_price } by {
+    shapley.is_bounded(prices, groups.everyone, member)
+  }
+
   claim result.sum() == prices[groups.everyone] - prices[groups.nobody]
   claim every member: Member {
     (result[member] * order_count - shapley.added(prices, groups.everyone, member)).abs()
@@ -306,9 +324,25 @@ fn divide(prices: Prices) -> List<Int> {
   rounding.to_cents(shapley.values(prices))
 }
 
+fn total_due(shares: [Share]) -> Money {
+  proved require shares.size <= groups.max_members
+  proved require every share in shares {
+    0 <= share.due_to_driver.units <= max_own_costs.units + shapley.max_price
+  }
+
+  claim never panics
+  claim result == shares.sum(share => share.due_to_driver)
+
+  shares.sum(share => share.due_to_driver)
+}
+
+// The most riders and the most extras, each at the highest cost.
+const max_own_costs: Money = 1_010_000_000_000_000
+
 // What a family adds whoever else rides, and so pays in full.
 fn own_costs(trip: Trip, family: Family) -> Money {
-  claim result >= 0
+  claim never panics
+  claim 0 <= result <= max_own_costs
 
   if family.riders == 0 { return 0 }
   rider_costs(trip, family) + family.extras.sum(extra => extra.cost)
@@ -317,6 +351,9 @@ fn own_costs(trip: Trip, family: Family) -> Money {
 fn rider_costs(trip: Trip, family: Family) -> Money { trip.running_costs.per_rider * family.riders }
 
 fn share(trip: Trip, family: Family, fare: Money, tolls: Money) -> Share {
+  proved require fare.units.abs() <= shapley.max_price, tolls.units.abs() <= shapley.max_price
+  claim never panics
+
   total = fare + own_costs(trip, family)
   Share {
     family: family.name,

@@ -12,6 +12,8 @@ pub spec fn comes_first(i: Int, exact_i: Int, j: Int, exact_j: Int) -> Bool {
 // that lost the same, the earliest comes first. A cent is `order_count` units of `exact`.
 pub fn to_cents(exact: [Int]) -> List<Int> {
   proved require exact.sum() % order_count == 0
+  proved require exact.size * order_count <= Int.max_value()  // What they lose is added up.
+  claim never panics
   claim result.size == exact.size
   claim result.sum() * order_count == exact.sum()
 

@@ -21,11 +21,12 @@ type StopSet = Group
 
 // Returns the places that the car really goes to, in order. There are none if nobody rides.
 pub fn driven(trip: Trip) -> List<Name> {
-  claim if trip.is_sound() { result == places_via(trip, pickups(trip)) } by {
-    pickups_fit_a_set(trip)
-    all_are_chosen(pickups(trip), groups.everyone)
-  }
+  proved require trip.is_sound()
+  claim never panics
+  claim result == places_via(trip, pickups(trip))
 
+  proof pickups_fit_a_set(trip)
+  proof all_are_chosen(pickups(trip), groups.everyone)
   route(trip, stops_with_riders(trip), groups.everyone)
 }
 
@@ -52,6 +53,8 @@ pub spec fn is_fare_of(trip: Trip, group: Group, fare: Fare) -> Bool {
 
 // Returns the fare for each group, whose members are positions in `trip.families`.
 pub fn fares_by_group(trip: Trip) -> List<Fare> fails Problem {
+  proved require trip.is_sound()
+  claim never panics
   claim if succeeds {
     result.size == groups.count and result[groups.nobody] == no_drive
   }
@@ -60,12 +63,12 @@ pub fn fares_by_group(trip: Trip) -> List<Fare> fails Problem {
     problem is :missing_road(from, to) and lacks_needed_road(trip, from, to)
   }
 
-  claim if succeeds and trip.is_sound() { runs.has_needed_roads(trip) }
-  claim if succeeds and trip.is_sound() {
+  claim if succeeds { runs.has_needed_roads(trip) }
+  claim if succeeds {
     every group: Group { is_fare_of(trip, group, result[group]) }
   }
 
-  claim if succeeds and trip.is_sound() {
+  claim if succeeds {
     is_fare_along(trip, places_via(trip, pickups(trip)), result[groups.everyone])
   }
 
@@ -87,13 +90,12 @@ pub fn fares_by_group(trip: Trip) -> List<Fare> fails Problem {
   }
 
   stops = stops_with_riders(trip)
+  proof pickups_fit_a_set(trip)
   direct = direct_fares(trip, stops)
   homes = List.filled_by(groups.max_members, member => home(trip, stops, member))
   prove are_homes(trip, homes)
   fares = cheapest_by_group(direct, homes)
-  prove every group: Group {
-    if trip.is_sound() { is_fare_of(trip, group, fares[group]) }
-  } by {
+  prove every group: Group { is_fare_of(trip, group, fares[group]) } by {
     cheapest_is_best(trip, direct, homes, group, fares[group])
   }
 
@@ -103,10 +105,11 @@ pub fn fares_by_group(trip: Trip) -> List<Fare> fails Problem {
 
 // Returns the fare for each set of stops, on the run that makes just those.
 fn direct_fares(trip: Trip, stops: [Name]) -> List<Fare> fails Problem {
-  proved require stops == pickups(trip)
+  proved require trip.is_sound(), stops == pickups(trip), stops.size <= groups.max_members
+  claim never panics
   claim if succeeds { result.size == groups.count }
-  claim if succeeds and trip.is_sound() { are_direct_fares(trip, result) }
-  claim if succeeds and trip.is_sound() { runs.has_needed_roads(trip) }
+  claim if succeeds { are_direct_fares(trip, result) }
+  claim if succeeds { runs.has_needed_roads(trip) }
   claim if fails problem {
     problem is :missing_road(from, to) and lacks_needed_road(trip, from, to)
   }
@@ -116,21 +119,17 @@ fn direct_fares(trip: Trip, stops: [Name]) -> List<Fare> fails Problem {
   for set in 0..groups.count {
     invariant fares.size == set
     invariant every done in 0..set {
-      if trip.is_sound() {
-        is_fare_along(trip, runs.places_on(trip, StopSet(done)), fares[done])
-      }
+      is_fare_along(trip, runs.places_on(trip, StopSet(done)), fares[done])
     }
 
-    invariant every done in 0..set {
-      if trip.is_sound() { has_roads_along(trip, runs.places_on(trip, StopSet(done))) }
-    }
+    invariant every done in 0..set { has_roads_along(trip, runs.places_on(trip, StopSet(done))) }
 
     places = route(trip, stops, StopSet(set))
     prove places == runs.places_on(trip, StopSet(set))
     fares.push(fare(trip, roads, places))
   }
 
-  proof if trip.is_sound() { each_needed_road_is_on_a_run(trip) }
+  proof each_needed_road_is_on_a_run(trip)
   fares
 }
 
@@ -183,6 +182,9 @@ fn stops_with_riders(trip: Trip) -> List<Name> {
 
 // Returns the stop that a member needs, as a set, which is empty if they have nobody in the car.
 fn home(trip: Trip, stops: [Name], member: Member) -> StopSet {
+  proved require trip.is_sound(), stops == pickups(trip), stops.size <= groups.max_members
+  claim never panics
+
   family = trip.families.get(member) else return groups.nobody
   if family.riders == 0 { return groups.nobody }
   position = stops.find(family.stop) else panic("a checked trip picks up every rider")
@@ -243,6 +245,9 @@ fn cheapest(direct: [Fare], needed: StopSet) -> Fare {
 // Returns the places on the run that makes only the chosen stops. None comes twice in a row. With
 // no stop there's nobody to take, so there's no run.
 fn route(trip: Trip, stops: [Name], chosen: StopSet) -> List<Name> {
+  proved require stops.size <= groups.max_members
+  claim never panics
+  claim result.size <= stops.size + 3
   claim result == places_via(trip, chosen_stops(stops, chosen))
   claim every leg in 1..result.size {
     result[leg - 1] != result[leg] and is_leg(trip, stops, result[leg - 1], result[leg])
@@ -251,6 +256,7 @@ fn route(trip: Trip, stops: [Name], chosen: StopSet) -> List<Name> {
   var places: List<Name> = [trip.start]
   for position, stop in stops {
     invariant places == [trip.start] + chosen_stops(stops[..position], chosen)
+    invariant places.size <= position + 1
     invariant places.size == 1 or stops[..position].has(places[places.size - 1])
     invariant every leg in 1..places.size { is_leg(trip, stops, places[leg - 1], places[leg]) }
 
@@ -266,6 +272,8 @@ fn route(trip: Trip, stops: [Name], chosen: StopSet) -> List<Name> {
 
 // The running cost is rounded once for the whole route, and half a cent goes up.
 fn fare(trip: Trip, roads: Map<(Name, Name), Road>, places: [Name]) -> Fare fails Problem {
+  proved require places.size <= groups.max_members + 3
+  claim never panics
   claim if succeeds and is_index_of(trip, roads) { is_fare_along(trip, places, result) }
   claim if succeeds and is_index_of(trip, roads) { has_roads_along(trip, places) }
   claim if fails problem {
@@ -282,7 +290,8 @@ fn fare(trip: Trip, roads: Map<(Name, Name), Road>, places: [Name]) -> Fare fail
         and tolls.units == runs.tolls_along(trip, places[..leg])
     }
 
-    invariant distance >= 0
+    invariant 0 <= distance.units <= (leg - 1) * 100_000_000
+    invariant 0 <= tolls.units <= (leg - 1) * 100_000_000_000
 
     (from, to) = (places[leg - 1], places[leg])
     road = roads.get((from, to)) else roads.get((to, from)) else fail :missing_road(from, to)

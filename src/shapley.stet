@@ -9,7 +9,8 @@ part proofs/shapley
 pub const order_count = 40_320
 
 // A price in cents. The limit leaves room to add one up over every order in 64 bits.
-pub type Price = Int where 0 <= it <= 100_000_000_000_000
+pub const max_price = 100_000_000_000_000
+pub type Price = Int where 0 <= it <= max_price
 
 // The price of each group.
 pub type Prices = List<Price> where it.size == groups.count
@@ -59,6 +60,7 @@ pub spec fn are_alike(prices: Prices, a: Member, b: Member) -> Bool {
 
 // Returns each member's Shapley value times `order_count`, so that nothing is rounded.
 pub fn values(prices: Prices) -> List<Int> {
+  claim never panics
   claim result.size == groups.max_members
   claim every member in 0..groups.max_members {
     result[member] == added(prices, groups.everyone, member)
@@ -94,6 +96,7 @@ pub fn values(prices: Prices) -> List<Int> {
 // An order of a group is an order of a smaller group, followed by one last member. So each group's
 // total follows from those of its subsets, and there's no need to visit every order.
 fn value(prices: Prices, member: Member) -> Int {
+  claim never panics
   claim result == added(prices, groups.everyone, member)
 
   var totals = List<Int>()
@@ -106,8 +109,10 @@ fn value(prices: Prices, member: Member) -> Int {
     for last in 0..groups.max_members {
       invariant total
         == range_list(0, last).sum(each => added_ending_with(prices, group, member, each))
+      invariant total.abs() <= last * 5040 * max_price
 
       if not groups.has(group, last) { continue }
+      proof last_term_is_bounded(prices, group, member, last)
       others = groups.minus(group, last)
       proof counts_are_factorials(groups.size(others))
       total += if last == member {

@@ -162,3 +162,54 @@ proof fn alike_pay_the_same(prices: Prices, group: Group, a: Member, b: Member) 
     )
   }
 }
+
+// In each order, a member adds or saves no more than the highest price.
+pub proof fn is_bounded(prices: Prices, group: Group, member: Member) {
+  decreases (group, 1)
+  claim added(prices, group, member).abs() <= factorial(groups.size(group)) * max_price
+  claim added(prices, group, member).abs() <= order_count * max_price
+
+  counts_are_factorials(groups.size(group))
+  members = range_list(0, groups.max_members)
+  most = factorial(groups.size(group) - 1) * max_price
+  prove every last in 0..groups.max_members {
+    added_ending_with(prices, group, member, last).abs()
+      <= if groups.has(group, last) { most } else { 0 }
+  } by {
+    last_term_is_bounded(prices, group, member, last)
+  }
+
+  sum_scaled(
+    members,
+    most,
+    last => if groups.has(group, last) { 1 } else { 0 },
+    last => if groups.has(group, last) { most } else { 0 },
+  )
+  sum_scaled(
+    members,
+    -most,
+    last => if groups.has(group, last) { 1 } else { 0 },
+    last => if groups.has(group, last) { -most } else { 0 },
+  )
+  sum_le(
+    members,
+    last => added_ending_with(prices, group, member, last),
+    last => if groups.has(group, last) { most } else { 0 },
+  )
+  sum_le(
+    members,
+    last => if groups.has(group, last) { -most } else { 0 },
+    last => added_ending_with(prices, group, member, last),
+  )
+  groups.size_counts_members(group)
+}
+
+proof fn last_term_is_bounded(prices: Prices, group: Group, member: Member, last: Member) {
+  decreases (group, 0)
+  claim added_ending_with(prices, group, member, last).abs()
+    <= factorial(groups.size(group) - 1) * max_price
+  claim added_ending_with(prices, group, member, last).abs() <= 5040 * max_price
+
+  counts_are_factorials(max(groups.size(group) - 1, 0))
+  if groups.has(group, last) { is_bounded(prices, groups.minus(group, last), member) }
+}

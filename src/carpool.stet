@@ -293,6 +293,27 @@ pub proof fn undriven_roads_change_no_bill(trip: Trip, other: Trip) {
   }
 }
 
+// Nobody is billed for tolls, or credited with any, on a trip whose roads have none.
+pub proof fn no_toll_is_made_up(trip: Trip) {
+  require every road in trip.roads { road.toll == 0 }
+  claim if settle(trip) returns settlement {
+    every share in settlement.shares { share.for_tolls == 0 }
+  }
+
+  if trip.is_sound()
+      and routes.fares_by_group(trip) returns fares
+      and settle(trip) returns settlement {
+    prove every group: Group { fares[group].tolls == 0 } by {
+      routes.free_roads_make_free_runs(trip, group, fares[group])
+    }
+
+    nothing_splits_into_nothing(
+      fares.map(fare => fare.tolls),
+      settlement.shares.map(share => share.for_tolls.units),
+    )
+  }
+}
+
 // Returns each member's Shapley value in whole cents.
 fn divide(prices: Prices) -> List<Int> {
   claim never panics

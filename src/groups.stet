@@ -10,7 +10,12 @@ pub type Group = u8
 pub const nobody: Group = 0
 pub const everyone: Group = 255
 
-pub fn has(group: Group, member: Member) -> Bool { ((group >> member) & 1) == 1 }
+pub fn has(group: Group, member: Member) -> Bool {
+  // Claims elsewhere use this too, so it's pinned down here without bit operators.
+  claim result == (Int(group) / 2.power(member) % 2 == 1)
+
+  ((group >> member) & 1) == 1
+}
 
 pub fn plus(group: Group, member: Member) -> Group { group | (u8(1) << member) }
 

@@ -122,3 +122,14 @@ proof fn same_fares_same_bills(prices: Prices, tolls: Prices, a: [Share], b: [Sh
     b.map(share => share.for_tolls.units),
   )
 }
+
+proof fn nothing_splits_into_nothing(prices: Prices, parts: [Int]) {
+  require parts.size <= groups.max_members,
+    is_shapley_split(prices, parts),
+    every group: Group { prices[group] == 0 }
+  claim every part in parts { part == 0 }
+
+  prove every member: Member { shapley.added(prices, groups.everyone, member) == 0 } by {
+    shapley.free_member_pays_nothing(prices, groups.everyone, member)
+  }
+}

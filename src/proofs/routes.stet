@@ -319,3 +319,17 @@ pub proof fn undriven_roads_change_no_fare(
     if runs.is_best_run(trip, set, group) and runs.is_best_run(other, rival, group) { set == rival }
   }
 }
+
+pub proof fn free_roads_make_free_runs(trip: Trip, group: Group, fare: Fare) {
+  require is_fare_of(trip, group, fare), every road in trip.roads { road.toll == 0 }
+  claim fare.tolls == 0
+
+  prove every set: StopSet { runs.tolls_along(trip, runs.places_on(trip, set)) == 0 } by {
+    no_tolls_along(trip, runs.places_on(trip, set))
+  }
+}
+
+proof fn no_tolls_along(trip: Trip, places: [Name]) {
+  require every road in trip.roads { road.toll == 0 }
+  claim runs.tolls_along(trip, places) == 0
+}

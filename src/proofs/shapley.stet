@@ -21,7 +21,7 @@ proof fn outsider_adds_nothing(prices: Prices, group: Group, member: Member) {
   }
 }
 
-proof fn free_member_pays_nothing(prices: Prices, group: Group, member: Member) {
+pub proof fn free_member_pays_nothing(prices: Prices, group: Group, member: Member) {
   decreases group
   claim if adds_nothing(prices, member) { added(prices, group, member) == 0 }
 

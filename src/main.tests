@@ -57,6 +57,57 @@ test "--json prints the whole settlement" with scenarios {
   })
 }
 
+test "--json keeps the names and the decimal places that other programs read" with scenarios {
+  with_tool(() => {
+    printed = run_command("--json monday.json").stdout.words().list().join("")
+    expect printed.starts_with(
+      `{"driver":"Ito","route":["Elm","Farm","Oak","School"],"distance":18.000,"cost":15.10,`
+    )
+    expect printed.contains(
+      `{"family":"Diaz","for_distance":1.00,"for_tolls":0.33,"for_riders":0.50,`
+        + `"extras":[{"name":"Lunch","cost":4.10}],"waived_extras":[],`
+        + `"total":5.93,"due_to_driver":5.93}`
+    )
+    expect printed.ends_with(`}],"due_to_driver":13.51}`)
+  })
+}
+
+test "the report shows a credit, and whichever family drove as having paid" with scenarios {
+  toll_free_detour = monday
+    .replace(`"driver": "Ito"`, `"driver": "Berg"`)
+    .replace(`"distance": 10, "toll": 1.00`, `"distance": 10`)
+    .replace(`"riders": 2`, `"riders": 0`)
+  expected = """
+    Berg drove Elm > Farm > School, a distance of 18.
+
+    Ito
+      Distance                   1.50
+      Tolls                      0.50
+      Riders                     0.25
+      Due to Berg                2.25
+
+    Diaz
+      Extra: Lunch             waived
+      Due to Berg                0.00
+
+    Berg
+      Distance                   7.50
+      Tolls                     -0.50
+      Riders                     0.25
+      Own share, already paid    7.25
+
+    Shah
+      Due to Berg                0.00
+
+    Trip cost                    9.50
+    Due to Berg in all           2.25
+
+    """
+  with_tool(() => {
+    expect run_command("", input: toll_free_detour) == CommandResult { stdout: expected }
+  })
+}
+
 test "a run with no riders says so, and shows what was waived" with scenarios {
   empty = monday.replace(`"riders": 1`, `"riders": 0`).replace(`"riders": 2`, `"riders": 0`)
   with_tool(() => {
@@ -84,6 +135,36 @@ test "a trip that's refused prints only the reason" with scenarios {
       == refusal(`"Oak" is in the pickup order twice`)
     misspelled = run_command("", input: monday.replace("toll", "tol"))
     expect misspelled.exit_code == 1 and misspelled.stderr.contains("tol isn't allowed here")
+  })
+}
+
+test "each refusal says what's wrong, and where" with scenarios {
+  first_road = `"from": "Elm", "to": "Farm"`
+  with_tool(() => {
+    for (good, bad, message) in [
+      (`"Shah"`, `"Berg"`, `two families are named "Berg"`),
+      (`"driver": "Ito"`, `"driver": "Kim"`, `the driver, "Kim", isn't one of the families`),
+      (
+        `"stop": "Farm"`,
+        `"stop": "Ash"`,
+        `"Berg" has riders at "Ash", which isn't in the pickup order`,
+      ),
+      (
+        first_road,
+        `"from": "Elm", "to": "Ash"`,
+        `a road leads to "Ash", which isn't a place in this trip`,
+      ),
+      (first_road, `"from": "Elm", "to": "Oak"`, `the road from "Elm" to "Oak" is listed twice`),
+      (
+        first_road,
+        `"from": "Elm", "to": "Elm"`,
+        `the road from "Elm" to itself can't have a distance or a toll`,
+      ),
+      (first_road, `"from": "Oak", "to": "Elm"`, `the distance from "Elm" to "Farm" is missing`),
+      (`"distance": 8`, `"distance": 8, "distance": 1`, `"roads[0].distance": appears twice`),
+    ] {
+      expect run_command("", input: monday.replace(good, bad)) == refusal(message)
+    }
   })
 }
 

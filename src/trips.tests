@@ -57,6 +57,13 @@ test "a number or a name that's out of range is refused as it's read" {
     (`"toll":0.00`, `"toll":0.005`, "roads[0].toll"),
     (`"toll":0.00`, `"toll":-1`, "roads[0].toll"),
     (`"per_distance":0.5000`, `"per_distance":-0.5`, "running_costs.per_distance"),
+    (`"riders":1`, `"riders":10001`, "families[0].riders"),
+    (`"distance":8.000`, `"distance":8.0001`, "roads[0].distance"),
+    (`"toll":0.00`, `"toll":1000000000.01`, "roads[0].toll"),
+    (`"per_distance":0.5000`, `"per_distance":0.50001`, "running_costs.per_distance"),
+    (`"per_distance":0.5000`, `"per_distance":100000.0001`, "running_costs.per_distance"),
+    (`"per_rider":0.00`, `"per_rider":-1`, "running_costs.per_rider"),
+    (`"extras":[]`, `"extras":[{"name":"Refund","cost":-1}]`, "families[0].extras[0].cost"),
     (`"Berg"`, `" "`, "families[2].name"),
   )
   _ = json.decode_strict<Trip>(text.replace(good, bad)) catch e {

@@ -27,3 +27,11 @@ echo '{}' | "$PROGRAM" > out 2> err || code=$?
 [ "$code" = 1 ]
 [ ! -s out ]
 [ -s err ]
+
+# A report that can't be written isn't a success.
+if [ -w /dev/full ]; then
+  code=0
+  "$PROGRAM" trip.json > /dev/full 2> err || code=$?
+  [ "$code" = 3 ]
+  grep -q '^carpool: output was lost' err
+fi

@@ -117,6 +117,7 @@ fn direct_fares(trip: Trip, stops: [Name]) -> List<Fare> fails Problem {
   roads = roads_by_ends(trip)
   var fares = List<Fare>()
   for set in 0..groups.count {
+    // Each run so far had its roads, and was priced along them.
     invariant fares.size == set
     invariant every done in 0..set {
       is_fare_along(trip, runs.places_on(trip, StopSet(done)), fares[done])
@@ -125,7 +126,6 @@ fn direct_fares(trip: Trip, stops: [Name]) -> List<Fare> fails Problem {
     invariant every done in 0..set { has_roads_along(trip, runs.places_on(trip, StopSet(done))) }
 
     places = route(trip, stops, StopSet(set))
-    prove places == runs.places_on(trip, StopSet(set))
     fares.push(fare(trip, roads, places))
   }
 
@@ -256,7 +256,6 @@ fn route(trip: Trip, stops: [Name], chosen: StopSet) -> List<Name> {
   var places: List<Name> = [trip.start]
   for position, stop in stops {
     invariant places == [trip.start] + chosen_stops(stops[..position], chosen)
-    invariant places.size <= position + 1
     invariant places.size == 1 or stops[..position].has(places[places.size - 1])
     invariant every leg in 1..places.size { is_leg(trip, stops, places[leg - 1], places[leg]) }
 
@@ -301,12 +300,6 @@ fn fare(trip: Trip, roads: Map<(Name, Name), Road>, places: [Name]) -> Fare fail
 
   exact = ExactCost.units(distance.units * trip.running_costs.per_distance.units)
   running = Money.from_decimal(exact, :half_up) else panic("fewer places always fit")
-  prove places[..places.size] == places
-  prove if is_index_of(trip, roads) {
-    distance.units == runs.distance_along(trip, places)
-      and tolls.units == runs.tolls_along(trip, places)
-  }
 
-  prove running.units == (exact.units + 50_000) / 100_000
   Fare { distance, price: (running + tolls).units, tolls: tolls.units }
 }

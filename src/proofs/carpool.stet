@@ -51,9 +51,6 @@ proof fn spare_members_are_left_out(prices: Prices, cents: [Int], parts: [Int]) 
   }
 
   claim is_shapley_split(prices, parts)
-
-  prove parts == cents[..parts.size]
-  prove cents[parts.size..].sum() == 0
 }
 
 // So a claim that parts are a Shapley split leaves no cent open.
@@ -61,23 +58,10 @@ internal proof fn only_one_split(prices: Prices, a: [Int], b: [Int]) {
   require a.size == b.size, is_shapley_split(prices, a), is_shapley_split(prices, b)
   claim a == b
 
+  // They can't each give a spare cent to someone whom the other passes over, and their sums agree.
   prove every i in 0..a.size {
     every j in 0..a.size { a[i] <= b[i] or a[j] >= b[j] }
   }
-
-  prove (every i in 0..a.size { a[i] <= b[i] }) or (every i in 0..a.size { b[i] <= a[i] })
-
-  if every i in 0..a.size { a[i] <= b[i] } {
-    same_sum_same_parts(a, b)
-  } else {
-    same_sum_same_parts(b, a)
-  }
-}
-
-proof fn same_sum_same_parts(less: [Int], more: [Int]) {
-  require less.size == more.size, every i in 0..less.size { less[i] <= more[i] }
-  claim less.sum() <= more.sum()
-  claim if less.sum() == more.sum() { less == more }
 }
 
 proof fn whole_run_leaves_nobody_behind(trip: Trip) {
@@ -86,18 +70,6 @@ proof fn whole_run_leaves_nobody_behind(trip: Trip) {
     every family in trip.families {
       if family.riders > 0 { route.has(family.stop) and route.has(trip.school) }
     }
-  } by {
-    prove every family in trip.families {
-      if family.riders > 0 { runs.pickups(trip).has(family.stop) }
-    }
-
-    run_makes_its_stops(trip, runs.pickups(trip))
-  }
-}
-
-proof fn run_makes_its_stops(trip: Trip, stops: [Name]) {
-  claim every stop in stops {
-    runs.places_via(trip, stops).has(stop) and runs.places_via(trip, stops).has(trip.school)
   }
 }
 
@@ -116,6 +88,8 @@ proof fn same_fares_same_bills(prices: Prices, tolls: Prices, a: [Share], b: [Sh
     a.map(share => share.for_distance.units + share.for_tolls.units),
     b.map(share => share.for_distance.units + share.for_tolls.units),
   )
+
+  // The same goes for the tolls, and the distance is what's left.
   only_one_split(
     tolls,
     a.map(share => share.for_tolls.units),

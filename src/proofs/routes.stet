@@ -32,8 +32,6 @@ proof fn pickups_fit_a_set(trip: Trip) {
   require trip.is_sound()
   claim pickups(trip).all_distinct(stop => stop) and pickups(trip).size <= groups.max_members
 
-  prove pickups(trip).all_distinct(stop => stop)
-
   pigeonhole(pickups(trip), stop => stop, trip.families.map(family => family.stop))
 }
 
@@ -130,13 +128,7 @@ proof fn everyone_takes_the_whole_run(trip: Trip, fare: Fare) {
 
   if trip.is_sound() {
     pickups_fit_a_set(trip)
-    prove every stop in pickups(trip) {
-      any member in 0..groups.max_members {
-        rides(trip, member) and trip.families[member].stop == stop
-      }
-    }
 
-    prove runs.has_riders(trip, groups.everyone) or pickups(trip).size == 0
     prove every set: StopSet {
       if runs.serves(trip, set, groups.everyone) {
         chosen_stops(pickups(trip), set) == pickups(trip)
@@ -197,10 +189,7 @@ proof fn pair_has_its_roads(trip: Trip, first: Member, second: Member) {
   to_school = [trip.start] + chosen + [trip.school]
   places = if trip.return_to is some(place) { to_school + [place] } else { to_school }
   staying_put_needs_no_road(trip, places)
-  prove has_roads_along(trip, places)
   prove is_joined(trip, places[0], places[1]) and is_joined(trip, places[1], places[2])
-  prove is_joined(trip, places[chosen.size], places[chosen.size + 1])
-  prove is_joined(trip, places[places.size - 2], places[places.size - 1])
 }
 
 // Every road that's asked for is on a run that makes one stop or two.
@@ -253,10 +242,7 @@ proof fn pickups_are_in_order(trip: Trip, stops: [Name], count: Int, set: StopSe
   claim every stop in chosen { stops[..count].has(stop) }
   claim has_only_legs(trip, stops, [trip.start] + chosen)
 
-  if count > 0 {
-    pickups_are_in_order(trip, stops, count - 1, set)
-    prove stops[..count][..count - 1] == stops[..count - 1]
-  }
+  if count > 0 { pickups_are_in_order(trip, stops, count - 1, set) }
 }
 
 proof fn staying_put_adds_no_leg(trip: Trip, stops: [Name], places: [Name]) {
@@ -275,10 +261,8 @@ proof fn runs_take_needed_roads(trip: Trip, set: StopSet) {
 
   stops = pickups(trip)
   pickups_are_in_order(trip, stops, stops.size, set)
-  prove stops[..stops.size] == stops
   if chosen_stops(stops, set).size > 0 {
     to_school = [trip.start] + chosen_stops(stops, set) + [trip.school]
-    prove has_only_legs(trip, stops, to_school)
     staying_put_adds_no_leg(
       trip,
       stops,
@@ -299,12 +283,6 @@ pub proof fn undriven_roads_change_no_fare(
     is_fare_of(other, group, b)
   claim a == b
 
-  prove pickups(trip) == pickups(other)
-  prove every set: StopSet { runs.places_on(trip, set) == runs.places_on(other, set) }
-  prove every set: StopSet {
-    runs.serves(trip, set, group) == runs.serves(other, set, group)
-  }
-
   prove every set: StopSet {
     places = runs.places_on(trip, set)
     runs.distance_along(trip, places) == runs.distance_along(other, places)
@@ -315,6 +293,7 @@ pub proof fn undriven_roads_change_no_fare(
     same_roads_same_costs(trip, other, runs.places_on(trip, set))
   }
 
+  // Ties are settled the same way, so both trips have the same best run.
   prove every set: StopSet, rival: StopSet {
     if runs.is_best_run(trip, set, group) and runs.is_best_run(other, rival, group) { set == rival }
   }

@@ -23,26 +23,31 @@
 2. Families with the same stop and number of riders pay the same for the ride, apart from one
    rounding cent. Only their own extras can set them further apart.
 3. A family with nobody in the car pays nothing.
-4. What I pay for distance and tolls is my family's average added cost, to within a cent.
+4. What I pay for distance and tolls is my family's average added cost, rounded down, plus any spare
+   cent. Spare cents go to the families that lost the most by rounding down. In a tie, the family
+   that's listed first pays the cent.
 5. The driver gets back what the trip cost, less their own family's share.
 6. Nobody is paid to ride, and nobody pays more than the whole trip cost.
 7. The items on my bill add up to my share, and I pay nobody else's extras.
 8. A trip that's otherwise sound is settled if it has every road that README.md asks for. If it
    lacks one, it's refused, and the refusal names a road that some group with a rider would drive.
 9. Listing or leaving out a road that no group would drive changes nobody's bill.
+10. The route makes every stop that has riders, in the pickup order. The trip's distance, tolls and
+    running cost are those of the roads along it.
+11. A group's price is that of the cheapest run that picks up its riders.
+12. What I pay for tolls is my family's average added tolls, rounded as in rule 4. The tolls on the
+    bills add up to those on the route.
 
 ## Other rules
 
 - The driver's family pays a share like any other. Who drove changes only who is owed.
 - Every group's run begins at `start`, and the empty group costs nothing. So does a run with no riders.
 - A route's running cost is rounded to the cent once, and half a cent goes up.
-- Spare cents go to the families that lost the most by rounding down. In a tie, the family that's
-  listed first pays the cent.
 - The distance item is what's left of a family's part after its tolls, so it can be up to two cents
   from its exact value. Either item can be negative, as when a stop takes the car off a toll road.
-- Of two routes with the same price, a group takes the direct one. Of two such detours, it takes the
-  one that skips the last stop at which they differ. Prices are compared in whole cents. This only
-  changes how much of a bill is called tolls.
+- Of two routes with the same price, a group takes the direct one. Of two such detours, it takes
+  the one that skips the last stop at which they differ. Prices are compared in whole cents. This
+  only changes how much of a bill is called tolls.
 - Families with no riders count toward the limit of eight, but their stops need no roads.
 - Names have to match exactly, and can't be blank.
 - A trip is refused if it repeats a family, a stop or a road in one direction, if a road names an

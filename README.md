@@ -82,27 +82,52 @@ src/trips.stet has the input, src/carpool.stet the result, and `report.text` lay
 
 ## What's proved, and what's only tested
 
-These are proved of every settlement that `carpool.settle` returns:
+These are proved of `carpool.settle`, for every trip.
+
+**Which trips are settled**
+
+- A trip is settled just when it passes the checks on its families, stops and listed roads, and has
+  every road asked for above. A refusal names a fault that the trip really has, or a needed road
+  that it really lacks.
+- No trip makes it panic or overflow, even with the largest numbers.
+
+**What the run costs**
+
+- The route goes from the start through each stop that has riders, in the pickup order, to the
+  school and any `return_to`. It's empty if nobody rides.
+- The distance is that of the roads along the route. The cost is that distance times the rate,
+  rounded once, plus those roads' tolls, the riders and the extras that aren't waived.
+- Each group of families is priced in the same way, on the cheapest run that picks up its riders.
+  That run keeps to the pickup order, and may pass the day's other stops. A tie is settled as
+  [NOTES.md](NOTES.md) says.
+- If a trip is settled both with and without a road that no group would drive, the bills are the
+  same.
+
+**Who pays what**
 
 - The shares add up to the trip's cost, to the cent.
+- What a family pays for distance and tolls together is its Shapley value for those prices, rounded
+  down, plus any spare cent. Spare cents go to those who lost the most by rounding, and in a tie to
+  the family that's listed first. Only one set of amounts fits that rule.
+- What it pays for tolls follows the same rule, for the tolls on each group's run. The tolls on the
+  bills add up to those on the route, and if no road has a toll, no bill has one.
 - Families with the same stop and number of riders are at most a cent apart, before their extras.
-- A family with nobody in the car pays nothing.
-- What a family pays for distance and tolls together is within a cent of its Shapley value, given
-  the price of each group.
+- A family with nobody in the car pays nothing. Its extras are listed as waived, and nobody else's
+  are.
 - The driver is due the trip's cost less their own family's share. Each other family owes its share.
 - No share is negative, or more than the trip's cost.
 - A bill's items add up to its total, and it has only that family's riders and extras.
 
-It's also proved that a trip which passes the checks on its families, stops and listed roads is
-refused only if it lacks one of the roads asked for above, and that the refusal names such a road.
+The proofs begin at a `Trip` and end at a `Settlement`. They don't cover time or memory. They take a
+Shapley value to be the average over every order of eight members, where those beyond the trip's
+families add nothing. That this equals the textbook formula for the families alone is only tested,
+against a separate slow model that has to give the very same settlement on generated trips.
 
-These are only tested, the first three against a separate slow model on generated trips:
+The ranges of numbers, the limit of eight families and the rule against blank names are checked at
+run time, as a trip is read or built. JSON that breaks one is refused, and code that does so panics.
 
-- Working out each group's price from the roads, including the price of the whole run.
-- That the tolls on the bills add up to those on the route. How much of one bill is called tolls,
-  and how much distance, is tested on examples.
-- That a trip which lacks a needed road is always refused, and that a road which no group would
-  drive changes nobody's bill.
-- That those checks pass a sound trip and refuse a faulty one, and that settling doesn't crash, even
-  on the largest numbers.
-- Reading the JSON, and printing the report.
+These are only tested:
+
+- Reading the JSON, and writing it.
+- The report, and the wording of each refusal.
+- The command's options and exit codes, and that it gets through the largest trip.

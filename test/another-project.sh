@@ -1,0 +1,34 @@
+#!/bin/sh
+# Adds the library to a new project, as a user would, and calls it from there.
+set -eu
+
+library=$(cd "$(dirname "$0")/.." && pwd)
+scratch=$(mktemp -d)
+trap 'rm -rf "$scratch"' EXIT
+cd "$scratch"
+
+stet new user tool empty
+cd user
+stet add "$library" school/carpool
+
+cat > src/main.stet <<'END'
+import json
+import school/carpool
+import school/carpool/report
+import school/carpool/trips { Trip }
+
+const monday: Str = embed "monday.json"
+
+fn main() {
+  trip = json.decode_strict<Trip>(monday)
+  Console.print(report.text(carpool.settle(trip)).trim_end())
+  _ = carpool.settle(Trip { ..trip, roads: [] }) catch problem { Console.print("{problem}") }
+}
+END
+
+# It gets the same report as the command does, and can tell why a trip is refused.
+cp "$library/examples/monday.json" src/
+"$PROGRAM" src/monday.json > ../expected
+echo 'the distance from "Elm" to "School" is missing' >> ../expected
+stet run > ../printed
+diff ../expected ../printed

@@ -48,11 +48,11 @@ which are checked like the rest, but one that no group would drive changes nobod
 
 ## The library
 
-In a file in src/:
+In your own project, run `stet add DIR school/carpool`, where DIR is this folder. Then:
 
 ```stet
-import ./carpool
-import ./trips { Family, Road, RunningCosts, Trip }
+import school/carpool
+import school/carpool/trips { Family, Road, RunningCosts, Trip }
 
 fn main() {
   trip = Trip {

@@ -1,5 +1,6 @@
 #!/bin/sh
-# Adds the library to a new project, as a user would, and calls it from there.
+# Adds the library to a new project, as a user would, and calls it from there. The other tests are
+# inside this project, so they can't tell what's out of a user's reach.
 set -eu
 
 library=$(cd "$(dirname "$0")/.." && pwd)
@@ -30,5 +31,11 @@ END
 cp "$library/examples/monday.json" src/
 "$PROGRAM" src/monday.json > ../expected
 echo 'the distance from "Elm" to "School" is missing' >> ../expected
+stet run > ../printed
+diff ../expected ../printed
+
+# The README's example runs just as it's written, and prints what it says.
+sed -n '/^```stet$/,/^```$/p' "$library/README.md" | grep -v '^```' > src/main.stet
+printf 'Ito: 1.50\nBerg: 7.50\n' > ../expected
 stet run > ../printed
 diff ../expected ../printed

@@ -7,9 +7,9 @@ Then it adds each family's own riders and extras, and says what's due to the dri
 
 ## The command
 
-    stet build
-    tmp/main examples/monday.json           # a report for the parents
-    tmp/main --json < examples/monday.json  # the same shares as JSON
+    stet build src/carpool/main.stet -o tmp/carpool
+    tmp/carpool examples/monday.json           # a report for the parents
+    tmp/carpool --json < examples/monday.json  # the same shares as JSON
 
 The report has a bill for each family, such as this one for the family at the far end:
 
@@ -77,7 +77,7 @@ fn main() {
 }
 ```
 
-src/trips.stet has the input, src/carpool.stet the result, and `report.text` lays a result out.
+trips.stet has the input, carpool.stet the result, and report.stet's `text` lays a result out.
 [NOTES.md](NOTES.md) has the choices that were made where the spec is silent.
 
 ## What's proved, and what's only tested

@@ -2,9 +2,9 @@
 // code: it finds prices by a shortest-path search and tolls by ranking every route, and uses the
 // textbook formula for Shapley values.
 import random
-import ./carpool { Settlement, Share, settle }
+import ../carpool { Settlement, Share, settle }
 import ./samples { family, road }
-import ./trips { Extra, Family, Length, Money, Rate, Road, RunningCosts, Trip }
+import ../trips { Extra, Family, Length, Money, Rate, Road, RunningCosts, Trip }
 
 // Any number of stops can be drawn, so that some trips have many neighbors and others have none.
 // The distances are unrelated, so a detour is often cheaper than the direct road. The start, the

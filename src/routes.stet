@@ -4,7 +4,7 @@ import ./runs {
   chosen_stops, is_leg, lacks_needed_road, pickups, places_via, ride_from_one_stop, rides,
 }
 import ./shapley { Price }
-import ./trips { Length, Money, Name, Problem, Road, Trip }
+import ../trips { Length, Money, Name, Problem, Road, Trip }
 
 part proofs/routes
 

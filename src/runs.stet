@@ -1,7 +1,7 @@
 // Says what a run is and what it costs, in the terms that the claims use. These definitions are
 // never built, and call none of the code that finds routes, so a slip there can't change them too.
 import ./groups { Group, Member }
-import ./trips { Name, Road, Trip }
+import ../trips { Name, Road, Trip }
 
 // The stops where somebody gets in, in the pickup order.
 pub spec fn pickups(trip: Trip) -> [Name] {

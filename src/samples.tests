@@ -1,5 +1,5 @@
 // Trips that several modules' tests share.
-import ./trips { Cost, Distance, Family, Riders, Road, RunningCosts, Trip }
+import ../trips { Cost, Distance, Family, Riders, Road, RunningCosts, Trip }
 
 pub fn family(name: Str, stop: Str, riders: Riders = 1) -> Family { Family { name, stop, riders } }
 

@@ -3,6 +3,10 @@
 # the Shapley values are known: each stretch is split among those who need the car to go that far.
 set -eu
 
+scratch=$(mktemp -d)
+trap 'rm -rf "$scratch"' EXIT
+cd "$scratch"
+
 # The driver starts at the school, which is place 0. Family i lives 840 * i away, at place i.
 families='' roads=''
 for i in 1 2 3 4 5 6 7 8; do

@@ -3,6 +3,10 @@
 # extras, and every number at its limit.
 set -eu
 
+scratch=$(mktemp -d)
+trap 'rm -rf "$scratch"' EXIT
+cd "$scratch"
+
 # Prints that trip, with as many extras for each family as the argument says.
 trip() {
   roads=''

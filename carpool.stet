@@ -4,14 +4,14 @@
 pub module
 
 import json { Json }
-import ./groups { Group, Member }
-import ./rounding
-import ./routes
-import ./runs
-import ./shapley { Prices, order_count }
+import ./src/groups { Group, Member }
+import ./src/rounding
+import ./src/routes
+import ./src/runs
+import ./src/shapley { Prices, order_count }
 import ./trips { Extra, Family, Length, Money, Name, Problem, Trip }
 
-part proofs/carpool
+part src/proofs/carpool
 
 pub data Settlement {
   driver: Name,

@@ -1,4 +1,4 @@
-import ./samples { family, road, village }
+import ./src/samples { family, road, village }
 
 fn check_village_after(change: fn(edit Trip)) {
   var trip = village()

@@ -1,13 +1,13 @@
 // carpool [FILE] [--json]
 //
 // Exits with 1 if the trip is refused, and with 2 for a wrong option or input that can't be read.
+import carpool
 import cli
 import io
 import json
 import system
-import ./carpool
-import ./report
-import ./trips { Trip }
+import carpool/report
+import carpool/trips { Trip }
 
 // Divides the cost of a school run among families. Reads the trip as JSON from FILE or standard
 // input.

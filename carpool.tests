@@ -1,4 +1,4 @@
-import ./samples { family, road, village }
+import ./src/samples { family, road, village }
 
 fn totals(trip: Trip) -> List<Money> { settle(trip).shares.map(share => share.total) }
 

@@ -4,7 +4,7 @@
 pub module
 
 import json { Json }
-import ./groups
+import ./src/groups
 
 pub const max_families = groups.max_members
 

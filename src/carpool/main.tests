@@ -1,8 +1,8 @@
 // These tests run the real main on a simulated machine.
+import carpool { Settlement }
 import server/scenarios { CommandResult, run_command }
-import ./carpool { Settlement }
 
-const monday: Str = embed "../examples/monday.json"
+const monday: Str = embed "../../examples/monday.json"
 
 const monday_report = """
   Ito drove Elm > Farm > Oak > School, a distance of 18.

@@ -126,6 +126,14 @@ test "a name can't add a line to the report" with scenarios {
   })
 }
 
+// Text that's copied from a map or a list of contacts often has one.
+test "an invisible direction mark in a name doesn't show in the report" with scenarios {
+  marked = monday.replace("Ito", `Ito\u200f`).replace("Farm", `\u200eFarm`)
+  with_tool(() => {
+    expect run_command("", input: marked) == CommandResult { stdout: monday_report }
+  })
+}
+
 test "a trip that's refused prints only the reason" with scenarios {
   with_tool(() => {
     expect run_command("", input: "\{") == refusal("must be JSON, but ends too soon")

@@ -2,7 +2,6 @@
 
 pub module
 
-import printf
 import unicode
 import ./carpool { Settlement, Share }
 import ./trips { Money }
@@ -16,7 +15,10 @@ pub fn text(settlement: Settlement) -> Text {
 
   rows.push(row("Trip cost", settlement.cost))
   rows.push(row("Due to {settlement.driver} in all", settlement.due_to_driver))
-  "{printf.replace_control_chars(heading(settlement))}\n\n{unicode.format_table(rows, [:left, :right])}"
+
+  // The heading is a table of its own, so that its names are made safe just as the bills' are.
+  first_line = unicode.format_table([[heading(settlement)]], [:left])
+  "{first_line}\n{unicode.format_table(rows, [:left, :right])}"
 }
 
 fn heading(settlement: Settlement) -> Text {

@@ -5,7 +5,7 @@
 1. **What if skipping a stop costs more than making it?** A direct road can have a toll that the
    road past somebody's house avoids. Priced on the direct road, a small group could cost more than
    the whole trip, so one family would be paid to ride and the others would fund it. Instead, a
-   group is priced by its cheapest route, which may pass other stops of that day's run. Where no
+   group is priced by its cheapest route, which may pass other stops that have riders. Where no
    detour is cheaper than the direct road, this changes nothing.
 2. **Does a family with nobody in the car pay its extras?** The spec says that it pays nothing, so
    it doesn't. Its extras are returned as waived, and aren't part of the trip's cost.
@@ -16,6 +16,15 @@
 5. **Is a group's direct road needed if a detour would be cheaper?** Yes. Without the road, there's
    no telling which is cheaper. So the roads that a group "would drive" are those from the start
    straight through its own stops to the school, and on to `return_to`.
+6. **May a family pay more than it would cost to take it alone?** It may, since every group keeps to
+   the pickup order. Say the run starts at the school, two families live 5 miles up one road, and a
+   third lives half a mile up it and is picked up between them. At 0.50 a mile, the third would cost
+   0.50 alone, and pays 1.67. Capping a share would mean that it's no longer a Shapley value.
+7. **Should a bill show tolls on a day when none was paid?** It can. If Berg's stop takes the car off
+   a road with a toll of 1.00, Ito's bill has 0.50 for tolls and Berg's has -0.50. Dividing only the
+   tolls that were paid would change the items, and no total.
+8. **Are names that only look alike the same?** No. "Ito" and "Ito " are two families and get two
+   bills, and so are two encodings of "José". Such pairs could be refused instead.
 
 ## Rules that must always hold
 
@@ -57,3 +66,5 @@
 - To keep the arithmetic exact, an amount is at most a billion, a distance or a rate at most 100,000,
   and a family has at most 10,000 riders and a million extras.
 - The report leaves out distance, tolls or riders where the amount is 0.
+- In the report, a control character in a name shows as U+FFFD, and an invisible direction mark is
+  left out. The JSON keeps names as they were given.

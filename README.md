@@ -98,8 +98,8 @@ These are proved of `carpool.settle`, for every trip.
 - The distance is that of the roads along the route. The cost is that distance times the rate,
   rounded once, plus those roads' tolls, the riders and the extras that aren't waived.
 - Each group of families is priced in the same way, on the cheapest run that picks up its riders.
-  That run keeps to the pickup order, and may pass the day's other stops. A tie is settled as
-  [NOTES.md](NOTES.md) says.
+  That run keeps to the pickup order, and may pass other stops that have riders. A tie is settled
+  as [NOTES.md](NOTES.md) says.
 - If a trip is settled both with and without a road that no group would drive, the bills are the
   same.
 
@@ -110,7 +110,9 @@ These are proved of `carpool.settle`, for every trip.
   down, plus any spare cent. Spare cents go to those who lost the most by rounding, and in a tie to
   the family that's listed first. Only one set of amounts fits that rule.
 - What it pays for tolls follows the same rule, for the tolls on each group's run. The tolls on the
-  bills add up to those on the route, and if no road has a toll, no bill has one.
+  bills add up to those on the route, and if no listed road has a toll, no bill has one. A toll on
+  a road that only a smaller group would drive can show as a charge on one bill and a credit on
+  another.
 - Families with the same stop and number of riders are at most a cent apart, before their extras.
 - A family with nobody in the car pays nothing. Its extras are listed as waived, and nobody else's
   are.
@@ -131,3 +133,4 @@ These are only tested:
 - Reading the JSON, and writing it.
 - The report, and the wording of each refusal.
 - The command's options and exit codes, and that it gets through the largest trip.
+- That another project can add the library, and run the example above.

@@ -2,31 +2,14 @@
 
 ## Open questions about the spec
 
-1. **What if skipping a stop costs more than making it?** A direct road can have a toll that the
-   road past somebody's house avoids. Priced on the direct road, a small group could cost more than
-   the whole trip, so one family would be paid to ride and the others would fund it. Instead, a
-   group is priced by its cheapest route, which may pass other stops that have riders. Where no
-   detour is cheaper than the direct road, this changes nothing.
-2. **Does a family with nobody in the car pay its extras?** The spec says that it pays nothing, so
-   it doesn't. Its extras are returned as waived, and aren't part of the trip's cost.
-3. **Should a family with more riders pay more?** Only by the cost per rider, which is 0 unless the
-   parents set it. Distance and tolls are divided among families, and not among children.
-4. **Is the pickup order of families or of stops?** Of stops. If two neighbors could be picked up at
-   different points of the run, they wouldn't pay the same.
-5. **Is a group's direct road needed if a detour would be cheaper?** Yes. Without the road, there's
-   no telling which is cheaper. So the roads that a group "would drive" are those from the start
-   straight through its own stops to the school, and on to `return_to`.
-6. **May a family pay more than it would cost to take it alone?** It may, since every group keeps to
-   the pickup order. Say the run starts at the school, two families live 5 miles up one road, and a
-   third lives half a mile up it and is picked up between them. At 0.50 a mile, the third would cost
-   0.50 alone, and pays 1.67. Capping a share would mean that it's no longer a Shapley value.
-7. **Should a bill show tolls on a day when none was paid?** It can. If Berg's stop takes the car off
-   a road with a toll of 1.00, Ito's bill has 0.50 for tolls and Berg's has -0.50. Dividing only the
-   tolls that were paid would change the items, and no total.
-8. **Are names that only look alike the same?** No. "Ito" and "Ito " are two families and get two
-   bills, and so are two encodings of "José". Such pairs could be refused instead.
+1. **On a `home` run, which of two equally cheap detours does a group take?** A trip skips "the last
+   stop at which they differ". That's read as last in the pickup order, and not last on the way home,
+   so a run home has the same bills as the run there if each road is the same both ways. The other
+   reading would change how much of a bill is called tolls, and no total.
 
 ## Rules that must always hold
+
+Of a single trip:
 
 1. The shares add up to the trip's cost, to the cent.
 2. Families with the same stop and number of riders pay the same for the ride, apart from one
@@ -47,7 +30,42 @@
 12. What I pay for tolls is my family's average added tolls, rounded as in rule 4. The tolls on the
     bills add up to those on the route.
 
+Of a term:
+
+13. Every run keeps rules 1 to 12, but for who pays a tied cent. That's the family that has paid the
+    fewest spare cents on earlier runs, and then the one that's listed first. Only spare cents for
+    distance and tolls together are counted, and toll items break ties in the same order.
+14. Two families with the same stop, and equal riders on every run, have shares at most one cent
+    apart over the whole term, before extras.
+15. A run starts at the driver's stop and picks up there first. A `home` run is that whole route
+    backwards, and each road is priced in the direction driven.
+16. My balance is the cost of the runs that I drove, plus the payments that I sent, less my shares and
+    the payments that I received. The balances add up to zero.
+17. The transfers leave every family at exactly zero, and no shorter list would. Nobody both pays and
+    receives.
+18. A term with any fault is refused whole, and the refusal says which run or payment has it.
+
 ## Other rules
+
+The owner has decided these eight:
+
+- A group is priced by its cheapest route, which may pass other stops that have riders. Otherwise a
+  stop that avoids a toll could get a family paid to ride.
+- A family with nobody in the car doesn't pay its extras. They're returned as waived, and aren't part
+  of the trip's cost.
+- More riders cost more only by the cost per rider, which is 0 unless the parents set it. Distance and
+  tolls are divided among families, and not among children.
+- The pickup order is of stops, and not of families.
+- A group's direct road is needed even if a detour would be cheaper. So the roads that a group "would
+  drive" are those from the start straight through its own stops to the school, and on to `return_to`.
+- A family may pay more than it would cost to take it alone, since every group keeps to the pickup
+  order. Shares aren't capped.
+- A bill can show tolls on a day when none was paid. If Berg's stop takes the car off a road with a
+  toll of 1.00, Ito's bill has 0.50 for tolls and Berg's has -0.50.
+- Names that only look alike aren't the same. "Ito" and "Ito " are two families and get two bills,
+  and so are two encodings of "José".
+
+For a trip, and for each run of a term:
 
 - The driver's family pays a share like any other. Who drove changes only who is owed.
 - Every group's run begins at `start`, and the empty group costs nothing. So does a run with no riders.
@@ -68,3 +86,19 @@
 - The report leaves out distance, tolls or riders where the amount is 0.
 - In the report, a control character in a name shows as U+FFFD, and an invisible direction mark is
   left out. The JSON keeps names as they were given.
+
+For a term:
+
+- Every spare cent for distance and tolls is counted, whether or not a tie decided it.
+- Its families, roads and pickup order are checked even if it has no runs. But a stop has to be in a
+  pickup order only for a run on which it has riders and isn't the driver's.
+- A road may name the school, a family's stop, or a stop in the term's or any run's pickup order.
+- No pickup order may list a stop twice, even the driver's.
+- A missing road is named in the direction that the run would drive it.
+- A payment is an amount, so it's at most a billion. The limit of a million extras is for each family
+  on each run.
+- To keep the sums exact, the runs' costs and the payments add up to at most 10,000,000,000,000,000,
+  which is more than the largest trip costs.
+- A refusal counts runs and payments from 1. A value that's refused as the JSON is read is named by
+  its path, which counts from 0, as in `runs[0].label`.
+- A statement has a line for a run that the family rode in or drove, even if it cost nothing.

@@ -37,6 +37,10 @@ pub data Share {
 
 pub Settlement is Json
 
+// A number of spare cents for each member, from dividing distance and tolls together.
+internal type SpareCents = List<Size> where it.size == groups.max_members
+internal const no_spare_cents: SpareCents = [0, 0, 0, 0, 0, 0, 0, 0]
+
 // What a family pays apart from its extras, in cents.
 spec fn ride_cents(share: Share) -> Int {
   share.for_distance.units + share.for_tolls.units + share.for_riders.units
@@ -45,7 +49,7 @@ spec fn ride_cents(share: Share) -> Int {
 // Whether `parts` are the first members' Shapley values in whole cents. Only one list of each size
 // can be: it adds up to the whole price, each part is less than a cent from its exact value, and
 // the spare cents go to those who come first.
-spec fn is_shapley_split(prices: Prices, parts: [Int]) -> Bool {
+spec fn is_shapley_split(prices: Prices, paid: SpareCents, parts: [Int]) -> Bool {
   opaque
 
   parts.sum() == prices[groups.everyone] and every i in 0..parts.size {
@@ -53,13 +57,32 @@ spec fn is_shapley_split(prices: Prices, parts: [Int]) -> Bool {
     (parts[i] * order_count - exact_i).abs() < order_count and every j in 0..parts.size {
       exact_j = shapley.added(prices, groups.everyone, j)
       if parts[i] * order_count > exact_i and parts[j] * order_count <= exact_j {
-        rounding.comes_first(i, exact_i, j, exact_j)
+        rounding.comes_first(paid, i, exact_i, j, exact_j)
       }
     }
   }
 }
 
 pub fn settle(trip: Trip) -> Settlement fails Problem {
+  // A single trip is one with no runs before it, so it keeps every rule on `settle_after`.
+  claim never panics
+  claim if succeeds {
+    settle_after(trip, no_spare_cents) returns (settlement, _) and result == settlement
+  }
+
+  claim if fails problem {
+    settle_after(trip, no_spare_cents) fails same and same == problem
+  }
+
+  settle_after(trip, no_spare_cents).0
+}
+
+// Settles a trip that follows runs on which the families have `paid` some spare cents, which decide
+// ties. It also returns the spare cents that they pay on this one.
+internal fn settle_after(trip: Trip, paid: SpareCents) -> (Settlement, SpareCents) fails Problem {
+  spec settlement = result.0
+  spec spare_cents = result.1
+
   // No trip crashes it, even one with the largest numbers.
   claim never panics
 
@@ -76,7 +99,7 @@ pub fn settle(trip: Trip) -> Settlement fails Problem {
 
   // Each family has a bill, whose items add up, and which charges only its own riders and extras.
   claim if succeeds {
-    result.shares.size == trip.families.size and every i, share in result.shares {
+    settlement.shares.size == trip.families.size and every i, share in settlement.shares {
       share.family == trip.families[i].name
         and share.for_riders == trip.running_costs.per_rider * trip.families[i].riders
         and share.extras == (if trip.families[i].riders > 0 { trip.families[i].extras } else { [] })
@@ -86,21 +109,22 @@ pub fn settle(trip: Trip) -> Settlement fails Problem {
 
   // A family's extras are waived just when it has nobody in the car.
   claim if succeeds {
-    every i, share in result.shares {
+    every i, share in settlement.shares {
       share.waived_extras == if trip.families[i].riders == 0 { trip.families[i].extras } else { [] }
     }
   }
 
   // The route makes the stops that have riders, in the pickup order.
   claim if succeeds {
-    result.driver == trip.driver and result.route == runs.places_via(trip, runs.pickups(trip))
+    settlement.driver == trip.driver
+      and settlement.route == runs.places_via(trip, runs.pickups(trip))
   }
 
   // No child is left behind, and everyone gets to school.
   claim if succeeds {
     every family in trip.families {
       if family.riders > 0 {
-        result.route.has(family.stop) and result.route.has(trip.school)
+        settlement.route.has(family.stop) and settlement.route.has(trip.school)
       }
     }
   } by {
@@ -108,14 +132,16 @@ pub fn settle(trip: Trip) -> Settlement fails Problem {
   }
 
   // The shares add up to the trip's cost.
-  claim if succeeds { result.shares.sum(share => share.total) == result.cost }
+  claim if succeeds {
+    settlement.shares.sum(share => share.total) == settlement.cost
+  }
 
   // Families with the same stop and number of riders pay the same for the ride, to within a cent.
   claim if succeeds {
     every i, a in trip.families {
       every j, b in trip.families {
         if a.stop == b.stop and a.riders == b.riders {
-          ride_cents(result.shares[i]) - ride_cents(result.shares[j]) <= 1
+          ride_cents(settlement.shares[i]) - ride_cents(settlement.shares[j]) <= 1
         }
       }
     }
@@ -123,7 +149,7 @@ pub fn settle(trip: Trip) -> Settlement fails Problem {
 
   // A family with nobody in the car pays nothing.
   claim if succeeds {
-    every i, share in result.shares {
+    every i, share in settlement.shares {
       if trip.families[i].riders == 0 {
         share.total == 0 and share.due_to_driver == 0 and share.for_tolls == 0
       }
@@ -132,8 +158,8 @@ pub fn settle(trip: Trip) -> Settlement fails Problem {
 
   // Nobody is paid to ride, or pays more than the whole trip cost.
   claim if succeeds {
-    every share in result.shares {
-      share.for_distance + share.for_tolls >= 0 and 0 <= share.total <= result.cost
+    every share in settlement.shares {
+      share.for_distance + share.for_tolls >= 0 and 0 <= share.total <= settlement.cost
     }
   }
 
@@ -141,8 +167,8 @@ pub fn settle(trip: Trip) -> Settlement fails Problem {
   claim if succeeds {
     any i, family in trip.families {
       family.name == trip.driver
-        and result.due_to_driver == result.cost - result.shares[i].total
-        and every j, share in result.shares {
+        and settlement.due_to_driver == settlement.cost - settlement.shares[i].total
+        and every j, share in settlement.shares {
           share.due_to_driver == if j == i { 0 } else { share.total }
         }
     }
@@ -150,10 +176,11 @@ pub fn settle(trip: Trip) -> Settlement fails Problem {
 
   // The distance, the tolls and the cost are those of the roads along the route.
   claim if succeeds {
-    result.distance.units == runs.distance_along(trip, result.route)
-      and result.shares.sum(share => share.for_tolls.units) == runs.tolls_along(trip, result.route)
-      and result.cost.units
-        == runs.price_along(trip, result.route) + result.shares.sum(
+    settlement.distance.units == runs.distance_along(trip, settlement.route)
+      and settlement.shares.sum(share => share.for_tolls.units)
+        == runs.tolls_along(trip, settlement.route)
+      and settlement.cost.units
+        == runs.price_along(trip, settlement.route) + settlement.shares.sum(
           share => share.for_riders.units + share.extras.sum(extra => extra.cost).units
         )
   }
@@ -167,11 +194,11 @@ pub fn settle(trip: Trip) -> Settlement fails Problem {
   // The trip costs the whole run's fare, plus riders and extras. A family's part of that fare is
   // within a cent of its average added cost.
   claim if succeeds and routes.fares_by_group(trip) returns fares {
-    result.cost.units
-        == fares[groups.everyone].price + result.shares.sum(
+    settlement.cost.units
+        == fares[groups.everyone].price + settlement.shares.sum(
           share => share.for_riders.units + share.extras.sum(extra => extra.cost).units
         )
-      and every i, share in result.shares {
+      and every i, share in settlement.shares {
         (
           (share.for_distance + share.for_tolls).units * order_count
             - shapley.added(fares.map(fare => fare.price), groups.everyone, i)
@@ -183,12 +210,22 @@ pub fn settle(trip: Trip) -> Settlement fails Problem {
   claim if succeeds and routes.fares_by_group(trip) returns fares {
     is_shapley_split(
       fares.map(fare => fare.price),
-      result.shares.map(share => share.for_distance.units + share.for_tolls.units),
+      paid,
+      settlement.shares.map(share => share.for_distance.units + share.for_tolls.units),
     )
       and is_shapley_split(
         fares.map(fare => fare.tolls),
-        result.shares.map(share => share.for_tolls.units),
+        paid,
+        settlement.shares.map(share => share.for_tolls.units),
       )
+  }
+
+  // A family's spare cent is what it pays for distance and tolls beyond its value, rounded down.
+  claim if succeeds and routes.fares_by_group(trip) returns fares {
+    every i, share in settlement.shares {
+      (share.for_distance + share.for_tolls).units - spare_cents[i]
+        == shapley.added(fares.map(fare => fare.price), groups.everyone, i).floor_div(order_count)
+    }
   }
 
   trip.check()
@@ -197,8 +234,8 @@ pub fn settle(trip: Trip) -> Settlement fails Problem {
 
   // The part for distance is what's left after tolls. If the two were rounded apart and then added,
   // neighbors could end up two cents apart.
-  fare_cents = divide(fares.map(fare => fare.price))
-  toll_cents = divide(fares.map(fare => fare.tolls))
+  (fare_cents, spare) = divide(fares.map(fare => fare.price), paid)
+  (toll_cents, _) = divide(fares.map(fare => fare.tolls), paid)
   spec prices = fares.map(fare => fare.price)
   prove every member: Member { shapley.saves_nothing(prices, member) }
   prove every member: Member {
@@ -240,11 +277,13 @@ pub fn settle(trip: Trip) -> Settlement fails Problem {
   proof all_but_one_are_due(shares, driver)
   proof spare_members_are_left_out(
     prices,
+    paid,
     fare_cents,
     shares.map(share => share.for_distance.units + share.for_tolls.units),
   )
   proof spare_members_are_left_out(
     fares.map(fare => fare.tolls),
+    paid,
     toll_cents,
     shares.map(share => share.for_tolls.units),
   )
@@ -257,7 +296,7 @@ pub fn settle(trip: Trip) -> Settlement fails Problem {
 
   prove shares.size <= groups.max_members
 
-  Settlement {
+  settled = Settlement {
     driver: trip.driver,
     route: routes.driven(trip),
     distance: whole_run.distance,
@@ -265,6 +304,8 @@ pub fn settle(trip: Trip) -> Settlement fails Problem {
     due_to_driver: total_due(shares),
     shares,
   }
+
+  (settled, spare)
 }
 
 // Listing, changing or leaving out a road that no group would drive changes nobody's bill.
@@ -286,6 +327,7 @@ pub proof fn undriven_roads_change_no_bill(trip: Trip, other: Trip) {
     same_fares_same_bills(
       fares.map(fare => fare.price),
       fares.map(fare => fare.tolls),
+      no_spare_cents,
       a.shares,
       b.shares,
     )
@@ -309,40 +351,51 @@ pub proof fn no_toll_is_made_up(trip: Trip) {
 
     nothing_splits_into_nothing(
       fares.map(fare => fare.tolls),
+      no_spare_cents,
       settlement.shares.map(share => share.for_tolls.units),
     )
   }
 }
 
-// Returns each member's Shapley value in whole cents.
-fn divide(prices: Prices) -> List<Int> {
+// Returns each member's Shapley value in whole cents, and the spare cent in it, if it has one.
+fn divide(prices: Prices, paid: SpareCents) -> (List<Int>, SpareCents) {
+  spec cents = result.0
+
   claim never panics
-  claim result.size == groups.max_members
-  claim every member: Member { result[member].abs() <= shapley.max_price } by {
+  claim cents.size == groups.max_members
+  claim every member: Member { cents[member].abs() <= shapley.max_price } by {
     shapley.is_bounded(prices, groups.everyone, member)
   }
 
-  claim result.sum() == prices[groups.everyone] - prices[groups.nobody]
+  claim cents.sum() == prices[groups.everyone] - prices[groups.nobody]
   claim every member: Member {
-    (result[member] * order_count - shapley.added(prices, groups.everyone, member)).abs()
+    (cents[member] * order_count - shapley.added(prices, groups.everyone, member)).abs()
       < order_count
   }
 
   claim every member: Member {
-    if shapley.adds_nothing(prices, member) { result[member] == 0 }
+    if shapley.adds_nothing(prices, member) { cents[member] == 0 }
   }
 
   claim every member: Member {
-    if shapley.saves_nothing(prices, member) { result[member] >= 0 }
+    if shapley.saves_nothing(prices, member) { cents[member] >= 0 }
   }
 
   claim every a: Member, b: Member {
-    if shapley.are_alike(prices, a, b) { result[a] - result[b] <= 1 }
+    if shapley.are_alike(prices, a, b) { cents[a] - cents[b] <= 1 }
   }
 
-  claim if prices[groups.nobody] == 0 { is_shapley_split(prices, result) }
+  claim if prices[groups.nobody] == 0 { is_shapley_split(prices, paid, cents) }
+  claim every member: Member {
+    cents[member] - result.1[member]
+      == shapley.added(prices, groups.everyone, member).floor_div(order_count)
+  }
 
-  rounding.to_cents(shapley.values(prices))
+  exact = shapley.values(prices)
+  rounded = rounding.to_cents(exact, paid)
+  spare =
+    List.filled_by(groups.max_members, i => Size(rounded[i] - exact[i].floor_div(order_count)))
+  (rounded, spare)
 }
 
 fn total_due(shares: [Share]) -> Money {

@@ -68,6 +68,16 @@ test "neighbors stay within a cent when both distance and tolls need rounding" {
   expect settle(trip).shares.map(share => share.for_tolls) == [0.34, 0.33, 0.33]
 }
 
+test "earlier spare cents decide a tie, for the toll items too, and only a fare's are counted" {
+  var trip = village()
+  trip.families = [family("Ito", "Elm"), family("Diaz", "Elm"), family("Berg", "Elm")]
+  trip.roads = [road("Elm", "School", 2, 1)]
+  (settlement, spare_cents) = settle_after(trip, [2, 1, 0, 0, 0, 0, 0, 0])
+  expect settlement.shares.map(share => share.total) == [0.66, 0.67, 0.67]
+  expect settlement.shares.map(share => share.for_tolls) == [0.33, 0.33, 0.34]
+  expect spare_cents == [0, 1, 1, 0, 0, 0, 0, 0]
+}
+
 test "nobody is paid to ride because their stop avoids a toll" {
   var trip = village()
   trip.families[2].riders = 0

@@ -2,16 +2,24 @@
 import ./shapley { order_count }
 
 // Whether the value at `i` is owed a spare cent before the one at `j`. It is if it loses more by
-// being rounded down, or loses the same and is earlier.
-pub spec fn comes_first(i: Int, exact_i: Int, j: Int, exact_j: Int) -> Bool {
+// being rounded down, or loses the same and wins the tie.
+pub spec fn comes_first(paid: [Size], i: Int, exact_i: Int, j: Int, exact_j: Int) -> Bool {
   (lost_i, lost_j) = (exact_i.floor_mod(order_count), exact_j.floor_mod(order_count))
-  lost_i > lost_j or (lost_i == lost_j and i < j)
+  lost_i > lost_j or (lost_i == lost_j and wins_tie(paid, i, j))
+}
+
+// A tie goes to the one that has paid fewer spare cents before, and then to the earlier one.
+spec fn wins_tie(paid: [Size], i: Int, j: Int) -> Bool {
+  0 <= i < paid.size
+    and 0 <= j < paid.size
+    and (paid[i] < paid[j] or (paid[i] == paid[j] and i < j))
 }
 
 // Rounds every value down, and gives the spare cents to the values that lost the most. Of those
-// that lost the same, the earliest comes first. A cent is `order_count` units of `exact`.
-pub fn to_cents(exact: [Int]) -> List<Int> {
-  proved require exact.sum() % order_count == 0
+// that lost the same, the one that has `paid` the fewest spare cents before comes first, and then
+// the earliest. A cent is `order_count` units of `exact`.
+pub fn to_cents(exact: [Int], paid: [Size]) -> List<Int> {
+  proved require exact.sum() % order_count == 0, paid.size == exact.size
   proved require exact.size * order_count <= Int.max_value()  // What they lose is added up.
   claim never panics
   claim result.size == exact.size
@@ -26,7 +34,7 @@ pub fn to_cents(exact: [Int]) -> List<Int> {
   claim every i in 0..exact.size {
     every j in 0..exact.size {
       if result[i] * order_count > exact[i] and result[j] * order_count <= exact[j] {
-        comes_first(i, exact[i], j, exact[j])
+        comes_first(paid, i, exact[i], j, exact[j])
       }
     }
   }
@@ -53,11 +61,13 @@ pub fn to_cents(exact: [Int]) -> List<Int> {
 
     invariant every i in 0..exact.size {
       every j in 0..exact.size {
-        lost[j] - lost[i] < order_count or (lost[j] - lost[i] == order_count and i < j)
+        lost[j] - lost[i] < order_count
+          or (lost[j] - lost[i] == order_count and wins_tie(paid, i, j))
       }
     }
 
-    next = lost.find_max_by(units => units) else panic("a spare cent was lost by some value")
+    ranks = List.filled_by(exact.size, i => (-lost[i], paid[i]))
+    next = ranks.find_min_by(rank => rank) else panic("a spare cent was lost by some value")
     cents[next] += 1
     lost[next] -= order_count
   }

@@ -44,18 +44,18 @@ proof fn all_but_one_are_due(shares: [Share], driver: Int) {
     == shares.sum(share => share.total) - shares[driver].total
 }
 
-proof fn spare_members_are_left_out(prices: Prices, cents: [Int], parts: [Int]) {
-  require is_shapley_split(prices, cents), parts.size <= cents.size
+proof fn spare_members_are_left_out(prices: Prices, paid: SpareCents, cents: [Int], parts: [Int]) {
+  require is_shapley_split(prices, paid, cents), parts.size <= cents.size
   require every i in 0..cents.size {
     cents[i] == if i < parts.size { parts[i] } else { 0 }
   }
 
-  claim is_shapley_split(prices, parts)
+  claim is_shapley_split(prices, paid, parts)
 }
 
 // So a claim that parts are a Shapley split leaves no cent open.
-internal proof fn only_one_split(prices: Prices, a: [Int], b: [Int]) {
-  require a.size == b.size, is_shapley_split(prices, a), is_shapley_split(prices, b)
+internal proof fn only_one_split(prices: Prices, paid: SpareCents, a: [Int], b: [Int]) {
+  require a.size == b.size, is_shapley_split(prices, paid, a), is_shapley_split(prices, paid, b)
   claim a == b
 
   // They can't each give a spare cent to someone whom the other passes over, and their sums agree.
@@ -73,18 +73,33 @@ proof fn whole_run_leaves_nobody_behind(trip: Trip) {
   }
 }
 
-proof fn same_fares_same_bills(prices: Prices, tolls: Prices, a: [Share], b: [Share]) {
+proof fn same_fares_same_bills(
+  prices: Prices,
+  tolls: Prices,
+  paid: SpareCents,
+  a: [Share],
+  b: [Share],
+) {
   require a.size == b.size
-  require is_shapley_split(prices, a.map(share => share.for_distance.units + share.for_tolls.units))
-  require is_shapley_split(prices, b.map(share => share.for_distance.units + share.for_tolls.units))
-  require is_shapley_split(tolls, a.map(share => share.for_tolls.units))
-  require is_shapley_split(tolls, b.map(share => share.for_tolls.units))
+  require is_shapley_split(
+    prices,
+    paid,
+    a.map(share => share.for_distance.units + share.for_tolls.units),
+  )
+  require is_shapley_split(
+    prices,
+    paid,
+    b.map(share => share.for_distance.units + share.for_tolls.units),
+  )
+  require is_shapley_split(tolls, paid, a.map(share => share.for_tolls.units))
+  require is_shapley_split(tolls, paid, b.map(share => share.for_tolls.units))
   claim every i in 0..a.size {
     a[i].for_distance == b[i].for_distance and a[i].for_tolls == b[i].for_tolls
   }
 
   only_one_split(
     prices,
+    paid,
     a.map(share => share.for_distance.units + share.for_tolls.units),
     b.map(share => share.for_distance.units + share.for_tolls.units),
   )
@@ -92,14 +107,15 @@ proof fn same_fares_same_bills(prices: Prices, tolls: Prices, a: [Share], b: [Sh
   // The same goes for the tolls, and the distance is what's left.
   only_one_split(
     tolls,
+    paid,
     a.map(share => share.for_tolls.units),
     b.map(share => share.for_tolls.units),
   )
 }
 
-proof fn nothing_splits_into_nothing(prices: Prices, parts: [Int]) {
+proof fn nothing_splits_into_nothing(prices: Prices, paid: SpareCents, parts: [Int]) {
   require parts.size <= groups.max_members,
-    is_shapley_split(prices, parts),
+    is_shapley_split(prices, paid, parts),
     every group: Group { prices[group] == 0 }
   claim every part in parts { part == 0 }
 

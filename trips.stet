@@ -151,37 +151,20 @@ fn Trip.check_families(self) fails Problem {
   claim succeeds == @has_sound_families()
   claim if fails problem { @has_fault(problem) }
 
-  var names = Set<Text>()
-  for at, family in @families {
-    invariant every name: Text {
-      names.has(name) == any i in 0..at { @families[i].name == name }
-    }
-
-    invariant @families[..at].all_distinct(each => each.name)
-
-    if not names.add(family.name) { fail :repeated_family(family.name) }
+  if first_repeat(@families.map(family => family.name)) is some(name) {
+    fail :repeated_family(name)
   }
 
-  if not names.has(@driver) { fail :unknown_driver(@driver) }
+  if not @families.any(family => family.name == @driver) { fail :unknown_driver(@driver) }
 }
 
 fn Trip.check_pickup_order(self) fails Problem {
   claim succeeds == @has_sound_pickup_order()
   claim if fails problem { @has_fault(problem) }
 
-  var stops = Set<Text>()
-  for at, stop in @pickup_order {
-    invariant every name: Text {
-      stops.has(name) == any i in 0..at { @pickup_order[i] == name }
-    }
-
-    invariant @pickup_order[..at].all_distinct(each => each)
-
-    if not stops.add(stop) { fail :repeated_stop(stop) }
-  }
-
+  if first_repeat(@pickup_order) is some(stop) { fail :repeated_stop(stop) }
   for family in @families {
-    if family.riders > 0 and not stops.has(family.stop) {
+    if family.riders > 0 and not @pickup_order.has(family.stop) {
       fail :not_picked_up(family.name, family.stop)
     }
   }
@@ -191,14 +174,39 @@ fn Trip.check_roads(self) fails Problem {
   claim succeeds == @has_sound_roads()
   claim if fails problem { @has_fault(problem) }
 
-  places = @places()
-  var listed = Set<(Text, Text)>()
-  for at, road in @roads {
-    invariant every ends: (Text, Text) {
-      listed.has(ends) == any i in 0..at { (@roads[i].from, @roads[i].to) == ends }
+  check_roads_among(@roads, @places())
+}
+
+internal fn first_repeat(names: [Name]) -> Name? {
+  claim (result is none) == names.all_distinct(name => name)
+  claim if result is some(repeat) {
+    any j, name in names {
+      name == repeat and any i in 0..j { names[i] == repeat }
+    }
+  }
+
+  var seen = Set<Text>()
+  for at, name in names {
+    invariant every other: Text {
+      seen.has(other) == any i in 0..at { names[i] == other }
     }
 
-    invariant @roads[..at].all_distinct(each => (each.from, each.to))
+    invariant names[..at].all_distinct(each => each)
+
+    if not seen.add(name) { return name }
+  }
+
+  none
+}
+
+internal fn check_roads_among(roads: [Road], places: Set<Text>) fails Problem {
+  var listed = Set<(Text, Text)>()
+  for at, road in roads {
+    invariant every ends: (Text, Text) {
+      listed.has(ends) == any i in 0..at { (roads[i].from, roads[i].to) == ends }
+    }
+
+    invariant roads[..at].all_distinct(each => (each.from, each.to))
 
     // If a misspelled way back were ignored, it would silently get the price of the way there.
     if not places.has(road.from) { fail :unknown_place(road.from) }

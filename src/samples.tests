@@ -1,4 +1,5 @@
 // Trips that several modules' tests share.
+import ../terms { Payment, Run, Term }
 import ../trips { Cost, Distance, Family, Riders, Road, RunningCosts, Trip }
 
 pub fn family(name: Str, stop: Str, riders: Riders = 1) -> Family { Family { name, stop, riders } }
@@ -25,4 +26,43 @@ pub fn village() -> Trip {
       road("Oak", "School", 4),
     ],
   }
+}
+
+// The village for a term, in which Diaz has two riders and each road to the school has a toll.
+pub fn village_term(runs: [Run], payments: [Payment] = []) -> Term {
+  trip = village()
+  Term {
+    school: trip.school,
+    pickup_order: trip.pickup_order,
+    running_costs: trip.running_costs,
+    families: [household("Ito", "Elm"), household("Diaz", "Oak", 2), household("Berg", "Farm")],
+    roads: trip.roads.map(leg => Road { ..leg, toll: if leg.to == "School" { 1 } else { 0 } }),
+    runs,
+    payments,
+  }
+}
+
+pub fn household(name: Str, stop: Str, riders: Riders = 1) -> terms.Family {
+  terms.Family { name, stop, riders }
+}
+
+pub fn payment(from: Str, to: Str, amount: Cost) -> Payment { Payment { from, to, amount } }
+
+// Each family drives once.
+pub fn three_runs() -> List<Run> {
+  [
+    Run { label: "Mon", driver: "Ito" },
+    Run {
+      label: "Tue",
+      driver: "Berg",
+      pickup_order: ["Oak", "Elm"],
+      extras: [terms.Extra { family: "Diaz", name: "Lunch", cost: 4.1 }],
+    },
+    Run {
+      label: "Wed",
+      driver: "Diaz",
+      riders: Map.of_pairs([("Berg", 0)]),
+      extras: [terms.Extra { family: "Berg", name: "Snack", cost: 2 }],
+    },
+  ]
 }

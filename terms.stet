@@ -1,0 +1,140 @@
+// What the parents supply about a whole term: what its runs have in common, each run, and the
+// payments that they've already made.
+
+pub module
+
+import json { Json }
+import ./trips { Cost, Name, Riders, Road, RunningCosts }
+
+pub data Term {
+  school: Name,
+  pickup_order: List<Name>,
+  running_costs: RunningCosts,
+  families: Families,
+  roads: List<Road>,
+  runs: List<Run> = [],  // In order, since earlier runs decide who pays a tied cent.
+  payments: List<Payment> = [],
+}
+
+pub type Families = List<Family> where it.size <= trips.max_families, "can't be more than eight"
+
+// `riders` is the usual number, which a run may replace.
+pub data Family { name: Name, stop: Name, riders: Riders }
+
+pub data Run {
+  label: Name,
+  driver: Name,  // The run starts at this family's stop, and picks up there first.
+  riders: Map<Text, Riders> = Map(),  // By family. One that isn't here rides as usual.
+  extras: List<Extra> = [],
+  pickup_order: List<Name>? = none,  // Replaces the term's.
+  home: Bool = false,                // The whole route is driven backwards.
+  round_trip: Bool = false,          // The route goes on from the school to the driver's stop.
+}
+
+pub data Extra { family: Name, name: Name, cost: Cost }
+
+pub data Payment { from: Name, to: Name, amount: Cost }
+
+pub Term is Json
+
+// Why a term can't be settled.
+pub data Problem { part: Part, fault: Fault }
+
+// Runs and payments are numbered from 1.
+pub type Part = whole_term | run(number: Int, label: Text) | payment(number: Int)
+
+pub type Fault =
+  | trip(trips.Problem)
+  | repeated_label
+  | unknown_family(Text)
+  | zero_payment
+  | payment_to_self(Text)
+
+pub Problem is Shown {
+  fn text(self) -> Text {
+    match @part {
+      :whole_term => "{@fault}"
+      :run(number, label) => "run {number}, \"{label}\": {@fault}"
+      :payment(number) => "payment {number}: {@fault}"
+    }
+  }
+}
+
+pub Fault is Shown {
+  fn text(self) -> Text {
+    match self {
+      :trip(:unknown_place(place)) =>
+        "a road leads to \"{place}\", which isn't a place in this term"
+      :trip(problem) => "{problem}"
+      :repeated_label => "an earlier run has the same label"
+      :unknown_family(name) => "\"{name}\" isn't one of the families"
+      :zero_payment => "the amount can't be 0"
+      :payment_to_self(name) => "\"{name}\" is both the payer and the receiver"
+    }
+  }
+}
+
+// Refuses a term whose parts don't agree. What a run lacks as a trip, such as a road, is only found
+// as it's settled.
+internal fn Term.check(self) fails Problem {
+  @check_common_parts() catch problem { fail Problem { part: :whole_term, fault: :trip(problem) } }
+
+  var labels = Set<Text>()
+  for at, run in @runs {
+    if not labels.add(run.label) { fail @run_problem(at, :repeated_label) }
+    @check_run(run) catch fault { fail @run_problem(at, fault) }
+  }
+
+  for at, payment in @payments {
+    @check_payment(payment) catch fault { fail Problem { part: :payment(at + 1), fault } }
+  }
+}
+
+internal fn Term.run_problem(self, at: Int, fault: Fault) -> Problem {
+  Problem { part: :run(at + 1, @runs[at].label), fault }
+}
+
+fn Term.check_common_parts(self) fails trips.Problem {
+  if trips.first_repeat(@families.map(family => family.name)) is some(name) {
+    fail :repeated_family(name)
+  }
+
+  if trips.first_repeat(@pickup_order) is some(stop) { fail :repeated_stop(stop) }
+  trips.check_roads_among(@roads, @places())
+}
+
+fn Term.check_run(self, run: Run) fails Fault {
+  if not @has_family(run.driver) { fail :trip(:unknown_driver(run.driver)) }
+  for name, _ in run.riders { @check_family(name) }
+  for extra in run.extras { @check_family(extra.family) }
+  if run.pickup_order is some(order) and trips.first_repeat(order) is some(stop) {
+    fail :trip(:repeated_stop(stop))
+  }
+}
+
+fn Term.check_payment(self, payment: Payment) fails Fault {
+  @check_family(payment.from)
+  @check_family(payment.to)
+  if payment.from == payment.to { fail :payment_to_self(payment.from) }
+  if payment.amount == 0 { fail :zero_payment }
+}
+
+fn Term.check_family(self, name: Str) fails Fault {
+  if not @has_family(name) { fail :unknown_family(name) }
+}
+
+fn Term.has_family(self, name: Str) -> Bool { @families.any(family => family.name == name) }
+
+fn Term.places(self) -> Set<Text> {
+  var places = Set<Text>()
+  places.add(@school)
+  for family in @families { places.add(family.stop) }
+  for stop in @pickup_order { places.add(stop) }
+  for run in @runs {
+    if run.pickup_order is some(order) {
+      for stop in order { places.add(stop) }
+    }
+  }
+
+  places
+}

@@ -37,8 +37,9 @@ pub data Share {
 
 pub Settlement is Json
 
-// A number of spare cents for each member, from dividing distance and tolls together.
-internal type SpareCents = List<Size> where it.size == groups.max_members
+// How many spare cents each family has paid for distance and tolls together. Any places beyond the
+// last family are unused.
+pub type SpareCents = List<Size> where it.size == groups.max_members
 internal const no_spare_cents: SpareCents = [0, 0, 0, 0, 0, 0, 0, 0]
 
 // What a family pays apart from its extras, in cents.

@@ -4,7 +4,7 @@
 pub module
 
 import json { Json }
-import ./trips { Cost, Name, Riders, Road, RunningCosts }
+import ./trips { Cost, Name, Riders, Road, RunningCosts, Trip }
 
 pub data Term {
   school: Name,
@@ -47,6 +47,7 @@ pub type Fault =
   | trip(trips.Problem)
   | repeated_label
   | unknown_family(Text)
+  | too_many_extras(family: Text)
   | zero_payment
   | payment_to_self(Text)
 
@@ -68,6 +69,7 @@ pub Fault is Shown {
       :trip(problem) => "{problem}"
       :repeated_label => "an earlier run has the same label"
       :unknown_family(name) => "\"{name}\" isn't one of the families"
+      :too_many_extras(name) => "\"{name}\" can't have more than a million extras"
       :zero_payment => "the amount can't be 0"
       :payment_to_self(name) => "\"{name}\" is both the payer and the receiver"
     }
@@ -137,4 +139,47 @@ fn Term.places(self) -> Set<Text> {
   }
 
   places
+}
+
+// Returns the roads among the families' stops and the school, since no run goes anywhere else.
+internal fn Term.usable_roads(self) -> List<Road> {
+  @roads.filter(road => @can_visit(road.from) and @can_visit(road.to))
+}
+
+fn Term.can_visit(self, place: Str) -> Bool {
+  place == @school or @families.any(family => family.stop == place)
+}
+
+// Returns a run as a single trip on some roads. A run home is the trip to school with every road
+// turned around, so its route, and any road that it lacks, have to be turned back.
+internal fn Term.trip(self, run: Run, roads: [Road]) -> Trip fails Fault {
+  driver = @families.first_where(family => family.name == run.driver)
+    else panic("a checked term knows its drivers")
+  order = run.pickup_order else @pickup_order
+  Trip {
+    driver: driver.name,
+    start: driver.stop,
+    pickup_order: [driver.stop] + order.filter(stop => stop != driver.stop),
+    school: @school,
+    return_to: if run.round_trip { driver.stop } else { none },
+    running_costs: @running_costs,
+    families: @families.map(family => family.on(run)),
+    roads: roads.map(road => if run.home {
+      Road { ..road, from: road.to, to: road.from }
+    } else {
+      road
+    }),
+  }
+}
+
+fn Family.on(self, run: Run) -> trips.Family fails Fault {
+  extras = run.extras
+    .filter(extra => extra.family == @name)
+    .map(extra => trips.Extra { name: extra.name, cost: extra.cost })
+  trips.Family {
+    name: @name,
+    stop: @stop,
+    riders: run.riders.get(@name) else @riders,
+    extras: trips.Extras.of(extras) else fail :too_many_extras(@name),
+  }
 }

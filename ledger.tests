@@ -1,0 +1,123 @@
+import ./src/samples { household, road, three_runs, village_term }
+import ./trips { Money }
+
+fn settled(term: Term) -> List<Settlement> { settle(term).runs.map(run => run.settlement.value) }
+
+fn totals(run: Settlement) -> List<Money> { run.shares.map(share => share.total) }
+
+fn refusal(term: Term) -> Text {
+  _ = settle(term) catch problem { return "{problem}" }
+  panic("it was settled")
+}
+
+test "each run starts at its driver's stop, and has its own order, riders and extras" {
+  [mon, tue, wed] = settled(village_term(three_runs())) else panic("there are three runs")
+  expect mon.route == ["Elm", "Farm", "Oak", "School"]
+  expect mon.cost == 10 and totals(mon) == [1.34, 1.33, 7.33]
+  expect tue.route == ["Farm", "Oak", "Elm", "School"]
+  expect tue.cost == 12.1 and totals(tue) == [4, 6.1, 2]
+  expect tue.shares.map(share => share.for_tolls) == [0.33, 0.34, 0.33]
+  expect wed.route == ["Oak", "Elm", "School"]
+  expect wed.cost == 5 and totals(wed) == [3.5, 1.5, 0]
+  expect wed.shares[2].waived_extras == [trips.Extra { name: "Snack", cost: 2 }]
+}
+
+test "a run home is driven backwards, on the roads that lead that way" {
+  var term = village_term([
+    Run { label: "One way", driver: "Ito", home: true },
+    Run { label: "Both ways", driver: "Ito", home: true, round_trip: true },
+  ])
+  term.roads.append([
+    road("School", "Elm", 6),
+    road("School", "Farm", 10),
+    road("School", "Oak", 4),
+  ])
+  [one_way, both_ways] = settled(term) else panic("there are two runs")
+  expect one_way.route == ["School", "Oak", "Farm", "Elm"]
+  expect one_way.cost == 9 and totals(one_way) == [1, 1, 7]
+  expect both_ways.route == ["Elm", "School", "Oak", "Farm", "Elm"]
+  expect both_ways.cost == 13 and totals(both_ways) == [2.34, 2.33, 8.33]
+}
+
+test "a round trip goes on from the school to the driver's stop" {
+  run = settled(village_term([Run { label: "Mon", driver: "Diaz", round_trip: true }]))[0]
+  expect run.route == ["Oak", "Elm", "Farm", "School", "Oak"] and run.cost == 14
+}
+
+// Ito drives three neighbors each time, for 1.00.
+fn neighbors(run_count: Int) -> Term {
+  Term {
+    ..village_term(List.filled_by(run_count, i => Run { label: "Run {i}", driver: "Ito" })),
+    pickup_order: ["Elm"],
+    families: [household("Ito", "Elm"), household("Diaz", "Elm"), household("Berg", "Elm")],
+    roads: [road("Elm", "School", 2)],
+  }
+}
+
+test "neighbors take turns to pay the spare cent" {
+  expect settled(neighbors(4)).map(run => totals(run))
+    == [[0.34, 0.33, 0.33], [0.33, 0.34, 0.33], [0.33, 0.33, 0.34], [0.34, 0.33, 0.33]]
+}
+
+fn favors() -> Term {
+  village_term([
+    Run { label: "Favor", driver: "Berg", riders: Map.of_pairs([("Berg", 0), ("Ito", 0)]) },
+    Run {
+      label: "Empty",
+      driver: "Ito",
+      riders: Map.of_pairs([("Berg", 0), ("Ito", 0), ("Diaz", 0)]),
+    },
+  ])
+}
+
+test "a driver needs no riders, and a run with none at all costs nothing" {
+  [favor, empty] = settled(favors()) else panic("there are two runs")
+  expect favor.route == ["Farm", "Oak", "School"] and totals(favor) == [0, 6, 0]
+  expect empty.route == [] and empty.cost == 0
+}
+
+fn without_farm_to_oak(runs: [Run]) -> Term {
+  var term = village_term(runs)
+  term.roads.retain(leg => (leg.from, leg.to) != ("Farm", "Oak"))
+  term
+}
+
+test "a run needs only its own roads, and a missing one is named in the direction driven" {
+  [mon, _, wed] = three_runs() else panic("there are three runs")
+  expect totals(settled(without_farm_to_oak([wed]))[0]) == [3.5, 1.5, 0]
+  expect refusal(without_farm_to_oak([wed, mon]))
+    == `run 2, "Mon": the distance from "Farm" to "Oak" is missing`
+  expect refusal(without_farm_to_oak([Run { ..mon, home: true }]))
+    == `run 1, "Mon": the distance from "Oak" to "Farm" is missing`
+}
+
+test "a pickup order has to list each stop with riders, except the driver's" {
+  var term = Term { ..village_term(three_runs()[..1]), pickup_order: ["Farm", "Oak"] }
+  expect settled(term)[0].route == ["Elm", "Farm", "Oak", "School"]
+  term.runs[0].pickup_order = []
+  expect refusal(term)
+    == `run 1, "Mon": "Diaz" has riders at "Oak", which isn't in the pickup order`
+}
+
+test "a road to a stop that one run's order leaves out doesn't refuse that run" {
+  var term = village_term(three_runs())
+  term.pickup_order.push("Ash")
+  term.roads.push(road("Ash", "School", 1))
+  expect settle(term) == settle(village_term(three_runs()))
+}
+
+test "a term is checked before it's settled" {
+  mon = three_runs()[0]
+  expect settle(village_term([mon, mon])) fails Problem {
+    part: :run(2, "Mon"),
+    fault: :repeated_label,
+  }
+}
+
+test "a family can have as many extras on a run as on a trip, and no more" {
+  var term = village_term(three_runs()[..2])
+  term.runs[1].extras.grow_by(1_000_000, terms.Extra { family: "Ito", name: "Pen", cost: 1 })
+  expect totals(settled(term)[1]) == [1_000_004, 6.1, 2]
+  term.runs[1].extras[0].family = "Ito"
+  expect refusal(term) == `run 2, "Tue": "Ito" can't have more than a million extras`
+}

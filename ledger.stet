@@ -5,16 +5,28 @@ pub module
 import format { Flat }
 import json { Json }
 import ./carpool { Settlement, SpareCents, no_spare_cents }
-import ./terms { Fault, Problem, Run, Term }
-import ./trips { Name, Riders, Road }
+import ./terms { Fault, Problem, Run, Term, max_total }
+import ./trips { Money, Name, Riders, Road }
 
-pub data Ledger { runs: List<SettledRun> }
+pub data Ledger {
+  runs: List<SettledRun>,
+  balances: List<Balance>,  // One for each of the term's families, in the same order.
+}
 
 pub data SettledRun {
   label: Name,
   settlement: Flat<Settlement>,                   // In JSON, its fields are beside the label.
   riders: List<Riders> = [],                      // One for each family.
   spare_cents_paid: SpareCents = no_spare_cents,  // On this run and those before it.
+}
+
+pub data Balance {
+  family: Name,
+  shares: Money,
+  drove: Money,  // The whole cost of the runs that it drove.
+  sent: Money,
+  received: Money,
+  balance: Money,  // Positive if the family is owed.
 }
 
 pub Ledger is Json
@@ -26,7 +38,10 @@ pub SettledRun is Json {
 
 pub fn settle(term: Term) -> Ledger fails Problem {
   term.check()
-  Ledger { runs: settle_runs(term) }
+  runs = settle_runs(term)
+  check_total(term, runs)
+  balances = List.filled_by(term.families.size, member => balance(term, runs, member))
+  Ledger { runs, balances }
 }
 
 fn settle_runs(term: Term) -> List<SettledRun> fails Problem {
@@ -54,4 +69,34 @@ fn settle_run(term: Term, run: Run, roads: [Road], paid: SpareCents) -> SettledR
     riders: trip.families.map(family => family.riders),
     spare_cents_paid: List.filled_by(paid.size, i => Size(paid[i] + spare_cents[i])),
   }
+}
+
+fn check_total(term: Term, runs: [SettledRun]) fails Problem {
+  var total: Money = 0
+  for at, run in runs {
+    total += run.settlement.value.cost
+    if total > max_total { fail term.run_problem(at, :total_too_large) }
+  }
+
+  for at, payment in term.payments {
+    total += payment.amount
+    if total > max_total {
+      fail Problem { part: :payment(at + 1), fault: :total_too_large }
+    }
+  }
+}
+
+fn balance(term: Term, runs: [SettledRun], member: Int) -> Balance {
+  family = term.families[member].name
+  shares = runs.sum(run => run.settlement.value.shares[member].total)
+  drove = runs.sum(run => run.paid_by(family))
+  sent =
+    term.payments.sum(payment => if payment.from == family { Money(payment.amount) } else { 0 })
+  received =
+    term.payments.sum(payment => if payment.to == family { Money(payment.amount) } else { 0 })
+  Balance { family, shares, drove, sent, received, balance: drove + sent - shares - received }
+}
+
+fn SettledRun.paid_by(self, family: Str) -> Money {
+  if @settlement.value.driver == family { @settlement.value.cost } else { 0 }
 }

@@ -1,5 +1,4 @@
-import ./src/samples { household, road, three_runs, village_term }
-import ./trips { Money }
+import ./src/samples { household, payment, road, three_runs, village_term }
 
 fn settled(term: Term) -> List<Settlement> { settle(term).runs.map(run => run.settlement.value) }
 
@@ -120,4 +119,35 @@ test "a family can have as many extras on a run as on a trip, and no more" {
   expect totals(settled(term)[1]) == [1_000_004, 6.1, 2]
   term.runs[1].extras[0].family = "Ito"
   expect refusal(term) == `run 2, "Tue": "Ito" can't have more than a million extras`
+}
+
+fn balances(term: Term) -> List<Money> { settle(term).balances.map(each => each.balance) }
+
+test "a balance is what a family drove and sent, less its shares and what it received" {
+  expect balances(village_term(three_runs())) == [1.16, -3.93, 2.77]
+  expect settle(village_term(three_runs(), [payment("Diaz", "Ito", 5)])).balances == [
+    Balance { family: "Ito", shares: 8.84, drove: 10, sent: 0, received: 5, balance: -3.84 },
+    Balance { family: "Diaz", shares: 8.93, drove: 5, sent: 5, received: 0, balance: 1.07 },
+    Balance { family: "Berg", shares: 9.33, drove: 12.1, sent: 0, received: 0, balance: 2.77 },
+  ]
+  expect balances(favors()) == [0, -6, 6]
+}
+
+test "neighbors are at most a cent apart after a thousand runs" {
+  expect settle(neighbors(1000)).balances.map(each => each.shares) == [333.34, 333.33, 333.33]
+}
+
+test "the runs and payments can add up to the limit, and not a cent more" {
+  // Each run costs 10,000,000,000,000 for Diaz's riders.
+  var term = Term {
+    ..neighbors(1000),
+    running_costs: trips.RunningCosts { per_distance: 0, per_rider: 1_000_000_000 },
+    families: [household("Ito", "Elm", 0), household("Diaz", "Elm", 10_000)],
+  }
+
+  expect balances(term) == [max_total, -max_total]
+  reason = "the runs and payments can't add up to more than 10,000,000,000,000,000.00"
+  expect refusal(Term { ..term, payments: [payment("Ito", "Diaz", 0.01)] }) == "payment 1: {reason}"
+  term.runs[0].extras = [terms.Extra { family: "Diaz", name: "Pen", cost: 0.01 }]
+  expect refusal(term) == "run 1000, \"Run 999\": {reason}"
 }

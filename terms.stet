@@ -4,7 +4,11 @@
 pub module
 
 import json { Json }
-import ./trips { Cost, Name, Riders, Road, RunningCosts, Trip }
+import ./trips { Cost, Money, Name, Riders, Road, RunningCosts, Trip }
+
+// The most that the runs' costs and the payments can add up to. It's more than the largest trip
+// costs, and keeps every sum of balances exact in 64 bits.
+pub const max_total: Money = 10_000_000_000_000_000
 
 pub data Term {
   school: Name,
@@ -50,6 +54,7 @@ pub type Fault =
   | too_many_extras(family: Text)
   | zero_payment
   | payment_to_self(Text)
+  | total_too_large
 
 pub Problem is Shown {
   fn text(self) -> Text {
@@ -72,6 +77,8 @@ pub Fault is Shown {
       :too_many_extras(name) => "\"{name}\" can't have more than a million extras"
       :zero_payment => "the amount can't be 0"
       :payment_to_self(name) => "\"{name}\" is both the payer and the receiver"
+      :total_too_large =>
+        "the runs and payments can't add up to more than {max_total.text().with_commas()}"
     }
   }
 }

@@ -5,12 +5,14 @@ pub module
 import format { Flat }
 import json { Json }
 import ./carpool { Settlement, SpareCents, no_spare_cents }
+import ./src/clearing
 import ./terms { Fault, Problem, Run, Term, max_total }
 import ./trips { Money, Name, Riders, Road }
 
 pub data Ledger {
   runs: List<SettledRun>,
-  balances: List<Balance>,  // One for each of the term's families, in the same order.
+  balances: List<Balance>,    // One for each of the term's families, in the same order.
+  transfers: List<Transfer>,  // The fewest that clear the balances, by payer and then receiver.
 }
 
 pub data SettledRun {
@@ -29,6 +31,8 @@ pub data Balance {
   balance: Money,  // Positive if the family is owed.
 }
 
+pub data Transfer { from: Name, to: Name, amount: Money }
+
 pub Ledger is Json
 
 pub SettledRun is Json {
@@ -41,7 +45,7 @@ pub fn settle(term: Term) -> Ledger fails Problem {
   runs = settle_runs(term)
   check_total(term, runs)
   balances = List.filled_by(term.families.size, member => balance(term, runs, member))
-  Ledger { runs, balances }
+  Ledger { runs, transfers: transfers(balances), balances }
 }
 
 fn settle_runs(term: Term) -> List<SettledRun> fails Problem {
@@ -99,4 +103,12 @@ fn balance(term: Term, runs: [SettledRun], member: Int) -> Balance {
 
 fn SettledRun.paid_by(self, family: Str) -> Money {
   if @settlement.value.driver == family { @settlement.value.cost } else { 0 }
+}
+
+fn transfers(balances: [Balance]) -> List<Transfer> {
+  clearing.fewest_transfers(balances.map(each => each.balance.units)).map(transfer => Transfer {
+    from: balances[transfer.from].family,
+    to: balances[transfer.to].family,
+    amount: Money.units(transfer.cents),
+  })
 }

@@ -151,3 +151,35 @@ test "the runs and payments can add up to the limit, and not a cent more" {
   term.runs[0].extras = [terms.Extra { family: "Diaz", name: "Pen", cost: 0.01 }]
   expect refusal(term) == "run 1000, \"Run 999\": {reason}"
 }
+
+fn who_pays(term: Term) -> List<Text> {
+  settle(term).transfers.map(each => "{each.from} > {each.to} {each.amount}")
+}
+
+test "those who owe pay those who are owed" {
+  expect who_pays(village_term(three_runs())) == ["Diaz > Ito 1.16", "Diaz > Berg 2.77"]
+  expect who_pays(favors()) == ["Diaz > Berg 6.00"]
+  expect who_pays(without_farm_to_oak(three_runs()[2..])) == ["Ito > Diaz 3.50"]
+}
+
+test "a family that overpays is paid back, and exact payments leave nothing to do" {
+  expect who_pays(village_term(three_runs(), [payment("Diaz", "Ito", 5)]))
+    == ["Ito > Diaz 1.07", "Ito > Berg 2.77"]
+  exact = [payment("Diaz", "Ito", 1.16), payment("Diaz", "Berg", 2.77)]
+  expect who_pays(village_term(three_runs(), exact)) == []
+}
+
+test "a term with only payments is cleared by the fewest transfers" {
+  var term = village_term(
+    [],
+    [
+      payment("Ito", "Berg", 5),
+      payment("Ito", "Shah", 1),
+      payment("Diaz", "Shah", 2),
+      payment("Diaz", "Cole", 3),
+    ],
+  )
+  term.families.append([household("Shah", "Oak"), household("Cole", "Oak")])
+  expect balances(term) == [6, 5, -5, -3, -3]
+  expect who_pays(term) == ["Berg > Diaz 5.00", "Shah > Ito 3.00", "Cole > Ito 3.00"]
+}

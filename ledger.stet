@@ -6,11 +6,12 @@ import format { Flat }
 import json { Json }
 import ./carpool { Settlement, SpareCents, no_spare_cents }
 import ./src/clearing
-import ./terms { Fault, Problem, Run, Term, max_total }
+import ./terms { Fault, Payment, Problem, Run, Term, max_total }
 import ./trips { Money, Name, Riders, Road }
 
 pub data Ledger {
   runs: List<SettledRun>,
+  payments: List<Payment> = [],
   balances: List<Balance>,    // One for each of the term's families, in the same order.
   transfers: List<Transfer>,  // The fewest that clear the balances, by payer and then receiver.
 }
@@ -33,7 +34,8 @@ pub data Balance {
 
 pub data Transfer { from: Name, to: Name, amount: Money }
 
-pub Ledger is Json
+// The skipped fields are for the statements, and for breaking ties.
+pub Ledger is Json { skip payments }
 
 pub SettledRun is Json {
   skip riders
@@ -45,7 +47,7 @@ pub fn settle(term: Term) -> Ledger fails Problem {
   runs = settle_runs(term)
   check_total(term, runs)
   balances = List.filled_by(term.families.size, member => balance(term, runs, member))
-  Ledger { runs, transfers: transfers(balances), balances }
+  Ledger { runs, payments: term.payments, transfers: transfers(balances), balances }
 }
 
 fn settle_runs(term: Term) -> List<SettledRun> fails Problem {
@@ -101,7 +103,7 @@ fn balance(term: Term, runs: [SettledRun], member: Int) -> Balance {
   Balance { family, shares, drove, sent, received, balance: drove + sent - shares - received }
 }
 
-fn SettledRun.paid_by(self, family: Str) -> Money {
+internal fn SettledRun.paid_by(self, family: Str) -> Money {
   if @settlement.value.driver == family { @settlement.value.cost } else { 0 }
 }
 

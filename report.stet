@@ -1,9 +1,10 @@
-// Lays a settlement out for the parents to read.
+// Lays a settlement or a term's ledger out for the parents to read.
 
 pub module
 
 import unicode
 import ./carpool { Settlement, Share }
+import ./ledger { Balance, Ledger }
 import ./trips { Money }
 
 pub fn text(settlement: Settlement) -> Text {
@@ -49,3 +50,50 @@ fn bill(share: Share, driver: Str) -> List<List<Text>> {
 }
 
 fn row(label: Str, amount: Money) -> List<Text> { [label, amount.text()] }
+
+// Returns a statement for each family, and then who pays whom.
+pub fn statements(ledger: Ledger) -> Text {
+  var output = ""
+  for member, balance in ledger.balances {
+    output.add(runs_table(ledger, member))
+    output.add(lines(payment_lines(ledger, balance.family) + [standing(balance), ""]))
+  }
+
+  if ledger.transfers.is_empty() { return "{output}Everyone is square.\n" }
+  output + lines(ledger.transfers.map(each => "{each.from} pays {each.to} {each.amount}"))
+}
+
+fn runs_table(ledger: Ledger, member: Int) -> Text {
+  balance = ledger.balances[member]
+  var rows: List<List<Text>> = [[balance.family, "Share", "Paid as driver"]]
+  for run in ledger.runs {
+    if run.riders[member] > 0 or run.settlement.value.driver == balance.family {
+      share = run.settlement.value.shares[member].total
+      rows.push(["  {run.label}", share.text(), run.paid_by(balance.family).text()])
+    }
+  }
+
+  rows.push(["  In all", balance.shares.text(), balance.drove.text()])
+  unicode.format_table(rows, [:left, :right, :right])
+}
+
+fn payment_lines(ledger: Ledger, family: Str) -> List<Text> {
+  var listed = List<Text>()
+  for payment in ledger.payments {
+    if payment.from == family { listed.push("  Sent {payment.amount} to {payment.to}") }
+    if payment.to == family {
+      listed.push("  Received {payment.amount} from {payment.from}")
+    }
+  }
+
+  listed
+}
+
+fn standing(balance: Balance) -> Text {
+  if balance.balance > 0 { return "  {balance.family} is owed {balance.balance}" }
+  if balance.balance < 0 { return "  {balance.family} owes {-balance.balance}" }
+  "  {balance.family} owes nothing"
+}
+
+// The lines are a table of one column, so that their names are made safe just as the bills' are.
+fn lines(texts: [Text]) -> Text { unicode.format_table(texts.map(line => [line]), [:left]) }

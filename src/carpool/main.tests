@@ -3,6 +3,7 @@ import carpool { Settlement }
 import server/scenarios { CommandResult, run_command }
 
 const monday: Str = embed "../../examples/monday.json"
+const term: Str = embed "../../examples/term.json"
 
 const monday_report = """
   Ito drove Elm > Farm > Oak > School, a distance of 18.
@@ -201,4 +202,66 @@ test "a damaged trip is settled or refused, and never panics" (position: u16, ne
   input[Int(position) % input.size] = new_byte
   trip = json.decode_strict<Trip>(input) catch _ { return }
   _ = report.text(carpool.settle(trip) catch _ { return })
+}
+
+test "--term prints the statements, and then who pays whom" with scenarios {
+  with_tool(() => {
+    printed = run_command("--term", input: term)
+    expect printed
+      == CommandResult { stdout: report.statements(ledger.settle(json.decode<Term>(term))) }
+    expect printed.stdout.ends_with("\n\nIto pays Diaz 1.07\nIto pays Berg 2.77\n")
+  })
+}
+
+test "--term --json gives each run as a trip with a label, the balances and the transfers"
+    with scenarios {
+  with_tool(() => {
+    printed = run_command("--term --json", input: term).stdout.words().list().join("")
+    expect printed.starts_with(
+      `{"runs":[{"label":"Mon","driver":"Ito","route":["Elm","Farm","Oak","School"],`
+        + `"distance":18.000,"cost":10.00,"shares":[{"family":"Ito","for_distance":1.00,`
+    )
+    expect printed.ends_with(
+      `"waived_extras":[{"name":"Snack","cost":2.00}],"total":0.00,"due_to_driver":0.00}],`
+        + `"due_to_driver":3.50}],"balances":[`
+        + `{"family":"Ito","shares":8.84,"drove":10.00,"sent":0.00,"received":5.00,"balance":-3.84},`
+        + `{"family":"Diaz","shares":8.93,"drove":5.00,"sent":5.00,"received":0.00,"balance":1.07},`
+        + `{"family":"Berg","shares":9.33,"drove":12.10,"sent":0.00,"received":0.00,"balance":2.77}],`
+        + `"transfers":[{"from":"Ito","to":"Diaz","amount":1.07},`
+        + `{"from":"Ito","to":"Berg","amount":2.77}]}`
+    )
+  })
+}
+
+test "a term that's refused prints only the reason, and the run or payment at fault"
+    with scenarios {
+  with_tool(() => {
+    for (good, bad, message) in [
+      (`"Tue"`, `"Mon"`, `run 2, "Mon": an earlier run has the same label`),
+      (`"Tue"`, `" "`, `"runs[1].label": can't be blank`),
+      (`"Berg": 0`, `"Burg": 0`, `run 3, "Wed": "Burg" isn't one of the families`),
+      (`"from": "Diaz"`, `"from": "Ito"`, `payment 1: "Ito" is both the payer and the receiver`),
+      (`"amount": 5.00`, `"amount": 0`, "payment 1: the amount can't be 0"),
+      (
+        `{ "from": "Farm", "to": "Oak", "distance": 6 },`,
+        "",
+        `run 1, "Mon": the distance from "Farm" to "Oak" is missing`,
+      ),
+    ] {
+      expect run_command("--term", input: term.replace(good, bad)) == refusal(message)
+    }
+  })
+}
+
+test "a trip isn't read as a term, or a term as a trip" with scenarios {
+  with_tool(() => {
+    expect run_command("--term monday.json").exit_code == 1
+    expect run_command("", input: term).exit_code == 1
+  })
+}
+
+test "a damaged term is settled or refused, and never panics" (position: u16, new_byte: u8) {
+  var input = copy term.bytes
+  input[Int(position) % input.size] = new_byte
+  _ = settle(input, Options { file: none, term: true, json: false }) catch _ { return }
 }

@@ -9,7 +9,7 @@ import ../trips { Extra, Family, Length, Money, Rate, Road, RunningCosts, Trip }
 // Any number of stops can be drawn, so that some trips have many neighbors and others have none.
 // The distances are unrelated, so a detour is often cheaper than the direct road. The start, the
 // school and the place after school can each be a stop, or the same as one another.
-fn generated_trip(seed: u64) -> Trip {
+pub fn generated_trip(seed: u64) -> Trip {
   var rng = random.new(seed)
   var stops = List.filled_by(1 + rng.below(12), i => "Stop {i}")
   rng.shuffle(edit stops)
@@ -58,7 +58,7 @@ fn generated_trip(seed: u64) -> Trip {
 }
 
 // Here a unit of distance costs as much as a toll, and no road is long, so routes often tie.
-fn trip_with_ties(seed: u64) -> Trip {
+pub fn trip_with_ties(seed: u64) -> Trip {
   var rng = random.new(seed), trip = generated_trip(seed)
   trip.running_costs.per_distance = 1
   for edit leg in trip.roads {
@@ -106,10 +106,12 @@ fn cheapest_to(trip: Trip, ways: [(Text, Int)], to: Str) -> Int {
 // One way to school. `calls` has the positions of its stops in the pickup order, latest first.
 data Run { calls: List<Int>, places: List<Text>, distance: Length, tolls: Int, price: Int }
 
-fn run_through(trip: Trip, positions: [Int]) -> Run {
-  var places: List<Text> = [trip.start], distance: Length = 0, tolls = 0, exact = 0
+fn run_through(trip: Trip, positions: [Int], home: Bool) -> Run {
   stops = positions.map(position => trip.pickup_order[position])
-  for next in stops + [trip.school, trip.return_to else trip.school] {
+  var calls = [trip.start] + stops + [trip.school, trip.return_to else trip.school]
+  if home { calls.reverse() }
+  var places: List<Text> = [calls[0]], distance: Length = 0, tolls = 0, exact = 0
+  for next in calls {
     at = places[places.size - 1]
     if next == at { continue }
     leg = road_for(trip, at, next) else panic("a generated trip has every road")
@@ -133,13 +135,13 @@ fn positions_of(trip: Trip, group: [Family]) -> List<Int> {
 
 // Returns every run, cheapest first. Of two with the same price, the one that skips the last stop
 // at which they differ comes first, so a direct run comes before its detours.
-fn ranked_runs(trip: Trip) -> List<Run> {
+fn ranked_runs(trip: Trip, home: Bool) -> List<Run> {
   var choices: List<List<Int>> = [[]]
   for position in positions_of(trip, trip.families) {
     choices.append(choices.map(earlier => earlier + [position]))
   }
 
-  var runs = choices.map(positions => run_through(trip, positions))
+  var runs = choices.map(positions => run_through(trip, positions, home))
   runs.sort_with((a, b) => a.price < b.price or (a.price == b.price and a.calls < b.calls))
   runs
 }
@@ -207,24 +209,36 @@ fn model_values(n: Int, prices: [Int]) -> List<Int> {
 }
 
 // Rounds each value down. A family pays a spare cent unless they've all gone to those ahead of it,
-// who lost more, or lost the same and are listed earlier.
-fn model_parts(trip: Trip, price: fn([Family]) -> Int) -> List<Money> {
+// who lost more, or lost the same and have paid fewer, or as many and are listed earlier.
+fn model_parts(trip: Trip, edit paid: List<Int>, price: fn([Family]) -> Int) -> List<Money> {
   n = trip.families.size
   orders = factorial(n)
   values = model_values(n, List.filled_by(1 << n, subset => price(group_of(trip, subset))))
   spare_cents = price(trip.families) - values.sum(value => value.floor_div(orders))
-  ranks = List.filled_by(n, i => (-values[i].floor_mod(orders), i))
+  ranks = List.filled_by(n, i => (-values[i].floor_mod(orders), paid[i], i))
   List.filled_by(n, i => {
     ahead = ranks.count(rank => rank < ranks[i])
+    if ahead < spare_cents { paid[i] += 1 }
     Money.units(values[i].floor_div(orders) + if ahead < spare_cents { 1 } else { 0 })
   })
 }
 
 fn model_settlement(trip: Trip) -> Settlement {
-  ranked = ranked_runs(trip)
-  fares = model_parts(trip, group => model_price(trip, group))
-  tolls = model_parts(trip, group => model_run(trip, ranked, group).tolls)
-  var shares = List<Share>(), cost = Money.units(model_price(trip, trip.families)), kept: Money = 0
+  var paid = List.filled(trip.families.size, 0)
+  model_settlement_in_term(trip, false, edit paid)
+}
+
+// `paid` counts each family's spare cents. A run home is priced along its routes, backwards.
+pub fn model_settlement_in_term(trip: Trip, home: Bool, edit paid: List<Int>) -> Settlement {
+  ranked = ranked_runs(trip, home)
+  var uncounted = copy paid
+  fares = model_parts(trip, edit paid, group => {
+    if home { model_run(trip, ranked, group).price } else { model_price(trip, group) }
+  })
+
+  tolls = model_parts(trip, edit uncounted, group => model_run(trip, ranked, group).tolls)
+  whole_run = model_run(trip, ranked, trip.families)
+  var shares = List<Share>(), cost = Money.units(whole_run.price), kept: Money = 0
   for i, payer in trip.families {
     for_riders = trip.running_costs.per_rider * payer.riders
     own = if payer.riders == 0 { 0 } else { for_riders + payer.extras.sum(extra => extra.cost) }
@@ -242,7 +256,6 @@ fn model_settlement(trip: Trip) -> Settlement {
     })
   }
 
-  whole_run = model_run(trip, ranked, trip.families)
   Settlement {
     driver: trip.driver,
     route: whole_run.places.map(place => trips.Name(place)),

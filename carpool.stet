@@ -43,7 +43,7 @@ pub type SpareCents = List<Size> where it.size == groups.max_members
 internal const no_spare_cents: SpareCents = [0, 0, 0, 0, 0, 0, 0, 0]
 
 // What a family pays apart from its extras, in cents.
-spec fn ride_cents(share: Share) -> Int {
+internal spec fn ride_cents(share: Share) -> Int {
   share.for_distance.units + share.for_tolls.units + share.for_riders.units
 }
 
@@ -229,6 +229,28 @@ internal fn settle_after(trip: Trip, paid: SpareCents) -> (Settlement, SpareCent
     }
   }
 
+  // So neighbors differ by just their spare cents, and the one that has paid more doesn't pay
+  // alone.
+  claim if succeeds {
+    every i, a in trip.families {
+      every j, b in trip.families {
+        if a.stop == b.stop and a.riders == b.riders {
+          ride_cents(settlement.shares[i]) - spare_cents[i]
+              == ride_cents(settlement.shares[j]) - spare_cents[j]
+            and (paid[i] <= paid[j] or spare_cents[i] <= spare_cents[j])
+        }
+      }
+    }
+  }
+
+  claim if succeeds {
+    every count in spare_cents { count <= 1 }
+  }
+
+  claim if succeeds {
+    0 <= settlement.cost.units <= groups.max_members * max_own_costs.units + shapley.max_price
+  }
+
   trip.check()
   fares = routes.fares_by_group(trip)
   whole_run = fares[groups.everyone]
@@ -390,6 +412,15 @@ fn divide(prices: Prices, paid: SpareCents) -> (List<Int>, SpareCents) {
   claim every member: Member {
     cents[member] - result.1[member]
       == shapley.added(prices, groups.everyone, member).floor_div(order_count)
+  }
+
+  claim every count in result.1 { count <= 1 }
+  claim every a: Member, b: Member {
+    if shapley.are_alike(prices, a, b)
+        or (shapley.adds_nothing(prices, a) and shapley.adds_nothing(prices, b)) {
+      cents[a] - result.1[a] == cents[b] - result.1[b]
+        and (paid[a] <= paid[b] or result.1[a] <= result.1[b])
+    }
   }
 
   exact = shapley.values(prices)

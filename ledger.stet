@@ -4,10 +4,12 @@ pub module
 
 import format { Flat }
 import json { Json }
-import ./carpool { Settlement, SpareCents, no_spare_cents }
+import ./carpool { Settlement, SpareCents, no_spare_cents, ride_cents }
 import ./src/clearing
-import ./terms { Fault, Payment, Problem, Run, Term, max_total }
+import ./terms { Family, Fault, Payment, Problem, Run, Term, max_total }
 import ./trips { Money, Name, Riders, Road }
+
+part src/proofs/ledger
 
 pub data Ledger {
   runs: List<SettledRun>,
@@ -42,18 +44,161 @@ pub SettledRun is Json {
   skip spare_cents_paid
 }
 
+// The spare cents that were paid before the run at a position.
+spec fn paid_before(runs: [SettledRun], at: Int) -> SpareCents {
+  if 0 < at <= runs.size { runs[at - 1].spare_cents_paid } else { no_spare_cents }
+}
+
+// Whether a run was settled as a single trip, after some spare cents, and its own were added to
+// them.
+spec fn is_settled_as_trip(term: Term, run: Run, paid: SpareCents, settled: SettledRun) -> Bool {
+  opaque
+
+  term.has_family(run.driver)
+    and term.trip(run, term.usable_roads()) returns trip
+    and carpool.settle_after(trip, paid) returns (single, spare_cents)
+    and settled.label == run.label
+    and settled.settlement.value.route
+      == (if run.home { single.route.reversed() } else { single.route })
+    and Settlement { ..settled.settlement.value, route: single.route } == single
+    and every i in 0..paid.size { settled.spare_cents_paid[i] == paid[i] + spare_cents[i] }
+}
+
+// Whether two families have the same stop, and equal riders on every run.
+spec fn are_twins(term: Term, a: Family, b: Family) -> Bool {
+  a.stop == b.stop and every run in term.runs {
+    (run.riders.get(a.name) else a.riders) == (run.riders.get(b.name) else b.riders)
+  }
+}
+
+// What a family's shares of some runs come to before extras, in cents.
+spec fn rides(runs: [SettledRun], member: Int) -> Int {
+  runs.sum(run => if run.settlement.value.shares.get(member) is some(share) {
+    ride_cents(share)
+  } else {
+    0
+  })
+}
+
+// Whether it has a family's totals for some runs and payments.
+spec fn is_balance_of(member: Int, runs: [SettledRun], payments: [Payment], each: Balance) -> Bool {
+  each.shares.units == runs.sum(run => share_cents(run, member))
+    and each.drove.units == runs.sum(run => driven_cents(run, each.family))
+    and each.sent.units == payments.sum(made => sent_cents(made, each.family))
+    and each.received.units == payments.sum(made => received_cents(made, each.family))
+    and each.balance == each.drove + each.sent - each.shares - each.received
+}
+
+spec fn share_cents(run: SettledRun, member: Int) -> Int {
+  if run.settlement.value.shares.get(member) is some(share) { share.total.units } else { 0 }
+}
+
+spec fn driven_cents(run: SettledRun, family: Name) -> Int {
+  if run.settlement.value.driver == family { run.settlement.value.cost.units } else { 0 }
+}
+
+spec fn sent_cents(payment: Payment, family: Name) -> Int {
+  if payment.from == family { payment.amount.units } else { 0 }
+}
+
+spec fn received_cents(payment: Payment, family: Name) -> Int {
+  if payment.to == family { payment.amount.units } else { 0 }
+}
+
+// What a family receives, less what it pays, in cents.
+spec fn gain(transfers: [Transfer], family: Name) -> Int {
+  transfers.sum(
+    each => (if each.to == family { each.amount.units } else { 0 })
+      - if each.from == family { each.amount.units } else { 0 }
+  )
+}
+
+// Whether it's some amount from a family that owes to one that's owed.
+spec fn repays(balances: [Balance], transfer: Transfer) -> Bool {
+  transfer.amount > 0
+    and balances.any(each => each.family == transfer.from and each.balance < 0)
+    and balances.any(each => each.family == transfer.to and each.balance > 0)
+}
+
 pub fn settle(term: Term) -> Ledger fails Problem {
+  // No term crashes it, even one with the largest numbers.
+  claim never panics
+
+  // Every run keeps the rules on `carpool.settle_after`, given the spare cents of those before it.
+  claim if succeeds {
+    result.runs.size == term.runs.size and every at, run in result.runs {
+      is_settled_as_trip(term, term.runs[at], paid_before(result.runs, at), run)
+    }
+  }
+
+  // Two families with the same stop and riders are at most a cent apart over the whole term.
+  claim if succeeds {
+    every i, a in term.families {
+      every j, b in term.families {
+        if are_twins(term, a, b) { rides(result.runs, i) - rides(result.runs, j) <= 1 }
+      }
+    }
+  }
+
+  // A balance is what the family drove and sent, less its shares and what it received.
+  claim if succeeds {
+    result.balances.size == term.families.size and every i, each in result.balances {
+      each.family == term.families[i].name and is_balance_of(i, result.runs, term.payments, each)
+    }
+  }
+
+  // The balances add up to zero, and the transfers leave every family at exactly zero.
+  claim if succeeds { result.balances.sum(each => each.balance.units) == 0 }
+  claim if succeeds {
+    every each in result.balances { gain(result.transfers, each.family) == each.balance.units }
+  }
+
+  // Only those who owe pay, and only those who are owed receive. So nobody does both.
+  claim if succeeds {
+    every transfer in result.transfers { repays(result.balances, transfer) }
+  }
+
+  claim if succeeds {
+    every a in result.transfers {
+      every b in result.transfers { a.from != b.to }
+    }
+  }
+
   term.check()
   runs = settle_runs(term)
   check_total(term, runs)
   balances = List.filled_by(term.families.size, member => balance(term, runs, member))
+  proof balances_add_up(term, runs, balances)
   Ledger { runs, payments: term.payments, transfers: transfers(balances), balances }
 }
 
 fn settle_runs(term: Term) -> List<SettledRun> fails Problem {
+  proved require term.has_sound_names()
+  claim never panics
+  claim if succeeds {
+    result.size == term.runs.size and every at, run in result {
+      is_settled_as_trip(term, term.runs[at], paid_before(result, at), run)
+    }
+  }
+
+  claim if succeeds {
+    every run in result { is_paid_in_full(term, run) }
+  }
+
+  claim if succeeds { twins_differ_by_spare_cents(term, result) }
+
   roads = term.usable_roads()
   var runs = List<SettledRun>()
   for at, run in term.runs {
+    invariant runs.size == at
+    invariant every done, settled in runs {
+      is_settled_as_trip(term, term.runs[done], paid_before(runs, done), settled)
+    }
+
+    invariant every settled in runs { is_paid_in_full(term, settled) }
+    invariant every count in paid_before(runs, at) { count <= at }
+    invariant twins_differ_by_spare_cents(term, runs)
+
     paid = runs.last()?.spare_cents_paid else no_spare_cents
     runs.push(settle_run(term, run, roads, paid) catch fault { fail term.run_problem(at, fault) })
   }
@@ -62,6 +207,31 @@ fn settle_runs(term: Term) -> List<SettledRun> fails Problem {
 }
 
 fn settle_run(term: Term, run: Run, roads: [Road], paid: SpareCents) -> SettledRun fails Fault {
+  proved require term.has_family(run.driver), roads == term.usable_roads()
+  proved require every count in paid { count < term.runs.size }
+  claim never panics
+  claim if succeeds {
+    is_settled_as_trip(term, run, paid, result) and is_paid_in_full(term, result)
+  }
+
+  claim if succeeds {
+    every i, count in paid { count <= result.spare_cents_paid[i] <= count + 1 }
+  }
+
+  claim if succeeds {
+    every i, a in term.families {
+      every j, b in term.families {
+        if a.stop == b.stop
+            and (run.riders.get(a.name) else a.riders) == (run.riders.get(b.name) else b.riders) {
+          gap = result.spare_cents_paid[i] - result.spare_cents_paid[j]
+          shares = result.settlement.value.shares
+          ride_cents(shares[i]) - ride_cents(shares[j]) == gap - (paid[i] - paid[j])
+            and gap <= max(paid[i] - paid[j], 1)
+        }
+      }
+    }
+  }
+
   trip = term.trip(run, roads)
   (settlement, spare_cents) = carpool.settle_after(trip, paid) catch problem {
     if run.home and problem is :missing_road(from, to) { fail :trip(:missing_road(to, from)) }
@@ -78,13 +248,25 @@ fn settle_run(term: Term, run: Run, roads: [Road], paid: SpareCents) -> SettledR
 }
 
 fn check_total(term: Term, runs: [SettledRun]) fails Problem {
+  proved require runs.size == term.runs.size, every run in runs { is_paid_in_full(term, run) }
+  claim never panics
+  claim succeeds == is_within_limit(runs, term.payments)
+
   var total: Money = 0
   for at, run in runs {
+    invariant total.units == runs[..at].sum(each => each.settlement.value.cost.units)
+      and 0 <= total <= max_total
+
     total += run.settlement.value.cost
     if total > max_total { fail term.run_problem(at, :total_too_large) }
   }
 
   for at, payment in term.payments {
+    invariant total.units
+        == runs.sum(each => each.settlement.value.cost.units)
+          + term.payments[..at].sum(each => each.amount.units)
+      and 0 <= total <= max_total
+
     total += payment.amount
     if total > max_total {
       fail Problem { part: :payment(at + 1), fault: :total_too_large }
@@ -93,13 +275,73 @@ fn check_total(term: Term, runs: [SettledRun]) fails Problem {
 }
 
 fn balance(term: Term, runs: [SettledRun], member: Int) -> Balance {
+  proved require 0 <= member < term.families.size, is_within_limit(runs, term.payments)
+  proved require every run in runs { is_paid_in_full(term, run) }
+  claim never panics
+  claim result.family == term.families[member].name
+    and is_balance_of(member, runs, term.payments, result)
+  claim -max_total <= result.balance <= max_total
+
   family = term.families[member].name
+  proof parts_stay_within(
+    runs,
+    run => share_cents(run, member),
+    run => run.settlement.value.cost.units,
+  )
+  proof parts_stay_within(
+    runs,
+    run => driven_cents(run, family),
+    run => run.settlement.value.cost.units,
+  )
+  prove every n in 0..=runs.size {
+    0 <= runs[..n].sum(run => run.settlement.value.shares[member].total.units) <= max_total.units
+  }
+
+  prove every n in 0..=runs.size {
+    0 <= runs[..n].sum(run => run.paid_by(family).units) <= max_total.units
+  }
+
+  proof parts_stay_within(
+    term.payments,
+    made => sent_cents(made, family),
+    made => made.amount.units,
+  )
+  proof parts_stay_within(
+    term.payments,
+    made => received_cents(made, family),
+    made => made.amount.units,
+  )
+  prove runs.sum(run => run.settlement.value.cost.units) >= 0
+  prove every n in 0..=term.payments.size {
+    0
+      <= term.payments[..n].sum(payment => if payment.from == family {
+        payment.amount.units
+      } else {
+        0
+      })
+      <= max_total.units
+  }
+
+  prove every n in 0..=term.payments.size {
+    0
+      <= term.payments[..n].sum(payment => if payment.to == family {
+        payment.amount.units
+      } else {
+        0
+      })
+      <= max_total.units
+  }
+
   shares = runs.sum(run => run.settlement.value.shares[member].total)
   drove = runs.sum(run => run.paid_by(family))
   sent =
     term.payments.sum(payment => if payment.from == family { Money(payment.amount) } else { 0 })
   received =
     term.payments.sum(payment => if payment.to == family { Money(payment.amount) } else { 0 })
+  prove sent.units == term.payments.sum(made => sent_cents(made, family))
+  prove received.units == term.payments.sum(made => received_cents(made, family))
+  prove shares.units == runs.sum(run => share_cents(run, member))
+  prove drove.units == runs.sum(run => driven_cents(run, family))
   Balance { family, shares, drove, sent, received, balance: drove + sent - shares - received }
 }
 
@@ -108,6 +350,12 @@ internal fn SettledRun.paid_by(self, family: Str) -> Money {
 }
 
 fn transfers(balances: [Balance]) -> List<Transfer> {
+  proved require balances.all_distinct(each => each.family)
+  proved require clearing.are_balances(balances.map(each => each.balance.units))
+  claim never panics
+  claim every each in balances { gain(result, each.family) == each.balance.units }
+  claim every transfer in result { repays(balances, transfer) }
+
   clearing.fewest_transfers(balances.map(each => each.balance.units)).map(transfer => Transfer {
     from: balances[transfer.from].family,
     to: balances[transfer.to].family,

@@ -83,9 +83,19 @@ pub Fault is Shown {
   }
 }
 
+// What the balances rely on: each name is that of just one family.
+internal spec fn Term.has_sound_names(self) -> Bool {
+  @families.all_distinct(family => family.name)
+    and @runs.all(run => @has_family(run.driver))
+    and @payments.all(payment => @has_family(payment.from) and @has_family(payment.to))
+}
+
 // Refuses a term whose parts don't agree. What a run lacks as a trip, such as a road, is only found
 // as it's settled.
 internal fn Term.check(self) fails Problem {
+  claim never panics
+  claim if succeeds { @has_sound_names() }
+
   @check_common_parts() catch problem { fail Problem { part: :whole_term, fault: :trip(problem) } }
 
   var labels = Set<Text>()
@@ -132,7 +142,9 @@ fn Term.check_family(self, name: Str) fails Fault {
   if not @has_family(name) { fail :unknown_family(name) }
 }
 
-fn Term.has_family(self, name: Str) -> Bool { @families.any(family => family.name == name) }
+internal fn Term.has_family(self, name: Str) -> Bool {
+  @families.any(family => family.name == name)
+}
 
 fn Term.places(self) -> Set<Text> {
   var places = Set<Text>()
@@ -160,6 +172,18 @@ fn Term.can_visit(self, place: Str) -> Bool {
 // Returns a run as a single trip on some roads. A run home is the trip to school with every road
 // turned around, so its route, and any road that it lacks, have to be turned back.
 internal fn Term.trip(self, run: Run, roads: [Road]) -> Trip fails Fault {
+  proved require @has_family(run.driver)
+  claim never panics
+  claim if succeeds {
+    result.driver == run.driver
+      and result.families.size == @families.size
+      and every i, family in @families {
+        result.families[i].name == family.name
+          and result.families[i].stop == family.stop
+          and result.families[i].riders == (run.riders.get(family.name) else family.riders)
+      }
+  }
+
   driver = @families.first_where(family => family.name == run.driver)
     else panic("a checked term knows its drivers")
   order = run.pickup_order else @pickup_order

@@ -6,8 +6,9 @@ import format { Flat }
 import json { Json }
 import ./carpool { Settlement, SpareCents, no_spare_cents, ride_cents }
 import ./src/clearing
+import ./src/runs { distance_along, road_taken, tolls_along }
 import ./terms { Family, Fault, Payment, Problem, Run, Term, max_total }
-import ./trips { Money, Name, Riders, Road }
+import ./trips { Money, Name, Riders, Road, Trip }
 
 part src/proofs/ledger
 
@@ -62,6 +63,25 @@ spec fn is_settled_as_trip(term: Term, run: Run, paid: SpareCents, settled: Sett
       == (if run.home { single.route.reversed() } else { single.route })
     and Settlement { ..settled.settlement.value, route: single.route } == single
     and every i in 0..paid.size { settled.spare_cents_paid[i] == paid[i] + spare_cents[i] }
+}
+
+// A trip that has only the term's roads, just as they were listed, to measure a route on.
+spec fn road_map(term: Term) -> Trip {
+  Trip {
+    driver: term.school,
+    start: term.school,
+    pickup_order: [],
+    school: term.school,
+    running_costs: term.running_costs,
+    families: [],
+    roads: term.roads,
+  }
+}
+
+spec fn is_measured_as_driven(term: Term, settlement: Settlement) -> Bool {
+  settlement.distance.units == distance_along(road_map(term), settlement.route)
+    and settlement.shares.sum(share => share.for_tolls.units)
+      == tolls_along(road_map(term), settlement.route)
 }
 
 // Whether two families have the same stop, and equal riders on every run.
@@ -131,6 +151,11 @@ pub fn settle(term: Term) -> Ledger fails Problem {
     }
   }
 
+  // A run's distance and tolls are those of the roads along its route, in the direction driven.
+  claim if succeeds {
+    every run in result.runs { is_measured_as_driven(term, run.settlement.value) }
+  }
+
   // Two families with the same stop and riders are at most a cent apart over the whole term.
   claim if succeeds {
     every i, a in term.families {
@@ -185,6 +210,10 @@ fn settle_runs(term: Term) -> List<SettledRun> fails Problem {
     every run in result { is_paid_in_full(term, run) }
   }
 
+  claim if succeeds {
+    every run in result { is_measured_as_driven(term, run.settlement.value) }
+  }
+
   claim if succeeds { twins_differ_by_spare_cents(term, result) }
 
   roads = term.usable_roads()
@@ -196,6 +225,7 @@ fn settle_runs(term: Term) -> List<SettledRun> fails Problem {
     }
 
     invariant every settled in runs { is_paid_in_full(term, settled) }
+    invariant every settled in runs { is_measured_as_driven(term, settled.settlement.value) }
     invariant every count in paid_before(runs, at) { count <= at }
     invariant twins_differ_by_spare_cents(term, runs)
 
@@ -232,12 +262,16 @@ fn settle_run(term: Term, run: Run, roads: [Road], paid: SpareCents) -> SettledR
     }
   }
 
+  claim if succeeds { is_measured_as_driven(term, result.settlement.value) }
+
   trip = term.trip(run, roads)
   (settlement, spare_cents) = carpool.settle_after(trip, paid) catch problem {
     if run.home and problem is :missing_road(from, to) { fail :trip(:missing_road(to, from)) }
     fail :trip(problem)
   }
 
+  prove every place in settlement.route { term.can_visit(place) }
+  proof same_length_either_way(term, trip, run.home, settlement.route)
   route = if run.home { settlement.route.reversed() } else { settlement.route }
   SettledRun {
     label: run.label,

@@ -165,7 +165,7 @@ internal fn Term.usable_roads(self) -> List<Road> {
   @roads.filter(road => @can_visit(road.from) and @can_visit(road.to))
 }
 
-fn Term.can_visit(self, place: Str) -> Bool {
+internal fn Term.can_visit(self, place: Str) -> Bool {
   place == @school or @families.any(family => family.stop == place)
 }
 
@@ -181,6 +181,17 @@ internal fn Term.trip(self, run: Run, roads: [Road]) -> Trip fails Fault {
         result.families[i].name == family.name
           and result.families[i].stop == family.stop
           and result.families[i].riders == (run.riders.get(family.name) else family.riders)
+      }
+  }
+
+  claim if succeeds {
+    result.school == @school
+      and @families.any(family => family.name == run.driver and family.stop == result.start)
+      and result.return_to == (if run.round_trip { result.start } else { none })
+      and result.roads.size == roads.size
+      and every i, road in roads {
+        result.roads[i]
+          == if run.home { Road { ..road, from: road.to, to: road.from } } else { road }
       }
   }
 

@@ -140,3 +140,64 @@ proof fn parts_stay_within<T: Exact>(items: [T], part: fn(T) -> Int, whole: fn(T
   require every item in items { 0 <= part(item) <= whole(item) }
   claim every n in 0..=items.size { 0 <= items[..n].sum(part) <= items.sum(whole) }
 }
+
+// Whether the trip has the term's usable roads, turned around if it's for a run home.
+spec fn has_usable_roads(term: Term, trip: Trip, home: Bool) -> Bool {
+  usable = term.roads.filter(road => term.can_visit(road.from) and term.can_visit(road.to))
+  trip.roads.size == usable.size and every i, road in usable { trip.roads[i] == turned(road, home) }
+}
+
+spec fn turned(road: Road, home: Bool) -> Road {
+  if home { Road { ..road, from: road.to, to: road.from } } else { road }
+}
+
+proof fn filter_keeps_road(term: Term, roads: [Road], from: Name, to: Name) {
+  require term.can_visit(from), term.can_visit(to)
+  claim roads
+      .filter(road => term.can_visit(road.from) and term.can_visit(road.to))
+      .first_where(road => road.from == from and road.to == to)
+    == roads.first_where(road => road.from == from and road.to == to)
+}
+
+proof fn same_road_either_way(term: Term, trip: Trip, home: Bool, from: Name, to: Name) {
+  require has_usable_roads(term, trip, home), term.can_visit(from), term.can_visit(to)
+
+  spec road = road_taken(trip, from, to)
+  spec driven = if home {
+    road_taken(road_map(term), to, from)
+  } else {
+    road_taken(road_map(term), from, to)
+  }
+
+  claim road?.distance == driven?.distance and road?.toll == driven?.toll
+
+  filter_keeps_road(term, term.roads, from, to)
+  filter_keeps_road(term, term.roads, to, from)
+}
+
+proof fn first_leg_comes_off(trip: Trip, places: [Name]) {
+  require places.size >= 2
+
+  spec road = road_taken(trip, places[0], places[1])
+  claim distance_along(trip, places)
+    == (road?.distance.units else 0) + distance_along(trip, places[1..])
+  claim tolls_along(trip, places) == (road?.toll.units else 0) + tolls_along(trip, places[1..])
+
+  if places.size > 2 { first_leg_comes_off(trip, places[..places.size - 1]) }
+}
+
+proof fn same_length_either_way(term: Term, trip: Trip, home: Bool, places: [Name]) {
+  require has_usable_roads(term, trip, home), every place in places { term.can_visit(place) }
+
+  spec driven = if home { places.reversed() } else { places }
+  claim distance_along(trip, places) == distance_along(road_map(term), driven)
+  claim tolls_along(trip, places) == tolls_along(road_map(term), driven)
+
+  if places.size >= 2 {
+    last = places.size - 1
+    same_length_either_way(term, trip, home, places[..last])
+    same_road_either_way(term, trip, home, places[last - 1], places[last])
+    first_leg_comes_off(road_map(term), places.reversed())
+    prove places.reversed()[1..] == places[..last].reversed()
+  }
+}

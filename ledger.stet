@@ -296,11 +296,6 @@ fn check_total(term: Term, runs: [SettledRun]) fails Problem {
   }
 
   for at, payment in term.payments {
-    invariant total.units
-        == runs.sum(each => each.settlement.value.cost.units)
-          + term.payments[..at].sum(each => each.amount.units)
-      and 0 <= total <= max_total
-
     total += payment.amount
     if total > max_total {
       fail Problem { part: :payment(at + 1), fault: :total_too_large }

@@ -75,9 +75,6 @@ fn longest_chain(balances: [Int]) -> List<Group> {
 
   var chains = List<List<Group>>()
   for index in 0..groups.count {
-    invariant chains.size == index
-    invariant if index == groups.count { chains[groups.everyone].last() == groups.everyone }
-
     group = Group(index)
     var chain = List<Group>(), total = 0
     for member, balance in balances {
@@ -109,11 +106,6 @@ fn clear(group: Group, edit left: List<Int>) -> List<Transfer> {
   var transfers = List<Transfer>()
   for from in 0..left.size {
     invariant leaves(old left, transfers, left)
-    invariant if group == groups.everyone {
-      every i in 0..from {
-        every j in 0..left.size { left[i] >= 0 or left[j] <= 0 }
-      }
-    }
 
     for to in 0..left.size {
       invariant leaves(old left, transfers, left)

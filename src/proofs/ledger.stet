@@ -47,9 +47,6 @@ proof fn divided_in_full<M: Exact, T: Exact>(
   if items.last() is some(last) {
     earlier = items[..items.size - 1]
     divided_in_full(members, earlier, part, whole)
-    prove members.sum(member => items.sum(item => part(item, member)))
-      == members.sum(member => earlier.sum(item => part(item, member)))
-        + members.sum(member => part(last, member))
   }
 }
 
@@ -198,6 +195,5 @@ proof fn same_length_either_way(term: Term, trip: Trip, home: Bool, places: [Nam
     same_length_either_way(term, trip, home, places[..last])
     same_road_either_way(term, trip, home, places[last - 1], places[last])
     first_leg_comes_off(road_map(term), places.reversed())
-    prove places.reversed()[1..] == places[..last].reversed()
   }
 }

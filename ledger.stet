@@ -37,7 +37,8 @@ pub data Balance {
 
 pub data Transfer { from: Name, to: Name, amount: Money }
 
-// The skipped fields are for the statements, and for breaking ties.
+// The skipped fields are for the statements and for breaking ties. So `report.statements` needs a
+// ledger from `settle`, and not one that was read back from JSON.
 pub Ledger is Json { skip payments }
 
 pub SettledRun is Json {
@@ -312,65 +313,13 @@ fn balance(term: Term, runs: [SettledRun], member: Int) -> Balance {
   claim -max_total <= result.balance <= max_total
 
   family = term.families[member].name
-  proof parts_stay_within(
-    runs,
-    run => share_cents(run, member),
-    run => run.settlement.value.cost.units,
-  )
-  proof parts_stay_within(
-    runs,
-    run => driven_cents(run, family),
-    run => run.settlement.value.cost.units,
-  )
-  prove every n in 0..=runs.size {
-    0 <= runs[..n].sum(run => run.settlement.value.shares[member].total.units) <= max_total.units
-  }
-
-  prove every n in 0..=runs.size {
-    0 <= runs[..n].sum(run => run.paid_by(family).units) <= max_total.units
-  }
-
-  proof parts_stay_within(
-    term.payments,
-    made => sent_cents(made, family),
-    made => made.amount.units,
-  )
-  proof parts_stay_within(
-    term.payments,
-    made => received_cents(made, family),
-    made => made.amount.units,
-  )
-  prove runs.sum(run => run.settlement.value.cost.units) >= 0
-  prove every n in 0..=term.payments.size {
-    0
-      <= term.payments[..n].sum(payment => if payment.from == family {
-        payment.amount.units
-      } else {
-        0
-      })
-      <= max_total.units
-  }
-
-  prove every n in 0..=term.payments.size {
-    0
-      <= term.payments[..n].sum(payment => if payment.to == family {
-        payment.amount.units
-      } else {
-        0
-      })
-      <= max_total.units
-  }
-
+  proof totals_stay_within_limit(term, runs, member, family)
   shares = runs.sum(run => run.settlement.value.shares[member].total)
   drove = runs.sum(run => run.paid_by(family))
   sent =
     term.payments.sum(payment => if payment.from == family { Money(payment.amount) } else { 0 })
   received =
     term.payments.sum(payment => if payment.to == family { Money(payment.amount) } else { 0 })
-  prove sent.units == term.payments.sum(made => sent_cents(made, family))
-  prove received.units == term.payments.sum(made => received_cents(made, family))
-  prove shares.units == runs.sum(run => share_cents(run, member))
-  prove drove.units == runs.sum(run => driven_cents(run, family))
   Balance { family, shares, drove, sent, received, balance: drove + sent - shares - received }
 }
 

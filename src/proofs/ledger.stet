@@ -197,3 +197,28 @@ proof fn same_length_either_way(term: Term, trip: Trip, home: Bool, places: [Nam
     first_leg_comes_off(road_map(term), places.reversed())
   }
 }
+
+// None of a family's four totals passes the limit, even partway through adding it up.
+proof fn totals_stay_within_limit(term: Term, runs: [SettledRun], member: Int, family: Name) {
+  spec payments = term.payments
+
+  require is_within_limit(runs, payments), every run in runs { is_paid_in_full(term, run) }
+
+  spec costs = runs.sum(run => run.settlement.value.cost.units)
+  spec paid = payments.sum(made => made.amount.units)
+  claim costs >= 0 and paid >= 0
+  claim every n in 0..=runs.size {
+    0 <= runs[..n].sum(run => share_cents(run, member)) <= costs
+      and 0 <= runs[..n].sum(run => driven_cents(run, family)) <= costs
+  }
+
+  claim every n in 0..=payments.size {
+    0 <= payments[..n].sum(made => sent_cents(made, family)) <= paid
+      and 0 <= payments[..n].sum(made => received_cents(made, family)) <= paid
+  }
+
+  parts_stay_within(runs, run => share_cents(run, member), run => run.settlement.value.cost.units)
+  parts_stay_within(runs, run => driven_cents(run, family), run => run.settlement.value.cost.units)
+  parts_stay_within(payments, made => sent_cents(made, family), made => made.amount.units)
+  parts_stay_within(payments, made => received_cents(made, family), made => made.amount.units)
+}

@@ -34,6 +34,28 @@ echo 'the distance from "Elm" to "School" is missing' >> ../expected
 stet run > ../printed
 diff ../expected ../printed
 
+# It can settle a term too.
+cat > src/main.stet <<'END'
+import json
+import school/carpool/ledger
+import school/carpool/report
+import school/carpool/terms { Term }
+
+const term: Str = embed "term.json"
+
+fn main() {
+  settled = ledger.settle(json.decode_strict<Term>(term))
+  Console.print(report.statements(settled).trim_end())
+  Console.print("{settled.runs[0].settlement.value.cost}")
+}
+END
+
+cp "$library/examples/term.json" src/
+"$PROGRAM" --term src/term.json > ../expected
+echo 10.00 >> ../expected
+stet run > ../printed
+diff ../expected ../printed
+
 # The README's example runs just as it's written, and prints what it says.
 sed -n '/^```stet$/,/^```$/p' "$library/README.md" | grep -v '^```' > src/main.stet
 printf 'Ito: 1.50\nBerg: 7.50\n' > ../expected

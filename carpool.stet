@@ -332,16 +332,18 @@ internal fn settle_after(trip: Trip, paid: SpareCents) -> (Settlement, SpareCent
 }
 
 // Listing, changing or leaving out a road that no group would drive changes nobody's bill.
-pub proof fn undriven_roads_change_no_bill(trip: Trip, other: Trip) {
+pub proof fn undriven_roads_change_no_bill(trip: Trip, other: Trip, paid: SpareCents) {
   require runs.differ_in_undriven_roads(trip, other)
-  claim if settle(trip) returns a and settle(other) returns b { a.shares == b.shares }
+  claim if settle_after(trip, paid) returns (a, _) and settle_after(other, paid) returns (b, _) {
+    a.shares == b.shares
+  }
 
   if trip.is_sound()
       and other.is_sound()
       and routes.fares_by_group(trip) returns fares
       and routes.fares_by_group(other) returns others
-      and settle(trip) returns a
-      and settle(other) returns b {
+      and settle_after(trip, paid) returns (a, _)
+      and settle_after(other, paid) returns (b, _) {
     prove every group in 0..groups.count { fares[group] == others[group] } by {
       routes.undriven_roads_change_no_fare(trip, other, Group(group), fares[group], others[group])
     }
@@ -350,7 +352,7 @@ pub proof fn undriven_roads_change_no_bill(trip: Trip, other: Trip) {
     same_fares_same_bills(
       fares.map(fare => fare.price),
       fares.map(fare => fare.tolls),
-      no_spare_cents,
+      paid,
       a.shares,
       b.shares,
     )
@@ -359,22 +361,22 @@ pub proof fn undriven_roads_change_no_bill(trip: Trip, other: Trip) {
 }
 
 // Nobody is billed for tolls, or credited with any, on a trip whose roads have none.
-pub proof fn no_toll_is_made_up(trip: Trip) {
+pub proof fn no_toll_is_made_up(trip: Trip, paid: SpareCents) {
   require every road in trip.roads { road.toll == 0 }
-  claim if settle(trip) returns settlement {
+  claim if settle_after(trip, paid) returns (settlement, _) {
     every share in settlement.shares { share.for_tolls == 0 }
   }
 
   if trip.is_sound()
       and routes.fares_by_group(trip) returns fares
-      and settle(trip) returns settlement {
+      and settle_after(trip, paid) returns (settlement, _) {
     prove every group: Group { fares[group].tolls == 0 } by {
       routes.free_roads_make_free_runs(trip, group, fares[group])
     }
 
     nothing_splits_into_nothing(
       fares.map(fare => fare.tolls),
-      no_spare_cents,
+      paid,
       settlement.shares.map(share => share.for_tolls.units),
     )
   }

@@ -3,13 +3,15 @@
 A library that prices a school run and divides it among up to eight families, with a small command
 that drives it. It prices the run for every group of families, and each family pays its Shapley
 value: the cost that it adds, averaged over every order in which the families could have joined.
-Then it adds each family's own riders and extras, and says what's due to the driver.
+Then it adds each family's own riders and extras, and says what's due to the driver. It can
+also settle a whole term of runs, and say who pays whom.
 
 ## The command
 
     stet build src/carpool/main.stet -o tmp/carpool
     tmp/carpool examples/monday.json           # a report for the parents
     tmp/carpool --json < examples/monday.json  # the same shares as JSON
+    tmp/carpool --term examples/term.json      # a term's statements, or with --json its result
 
 The report has a bill for each family, such as this one for the family at the far end:
 
@@ -19,8 +21,8 @@ The report has a bill for each family, such as this one for the family at the fa
       Riders                    0.25
       Due to Ito                7.58
 
-It exits with 1 if the trip is refused, with 2 for a wrong option or input that can't be read, and
-with 3 if its output was lost.
+It exits with 1 if the trip or term is refused, with 2 for a wrong option or input that can't be
+read, and with 3 if its output was lost.
 
 ## A trip
 
@@ -45,6 +47,51 @@ Since smaller groups skip stops, give a road:
 
 If one is missing, the error names it. A place needs no road to itself. You may list other roads,
 which are checked like the rest, but one that no group would drive changes nobody's bill.
+
+## A term
+
+[examples/term.json](examples/term.json) is a whole one. It gives `school`, `pickup_order`,
+`running_costs`, `roads` and `families` once, as a trip does. A family has its usual `riders`, and no
+extras. Then come any `runs`, in order, and any `payments` already made, each with `from`, `to` and
+`amount`. A run has these fields, and needs only the first two:
+
+| Field | What it holds |
+|-|-|
+| `label` | A name that no other run has. |
+| `driver` | The family that drove and paid. The run starts at its stop, and picks up there first. |
+| `riders` | This run's numbers by family, with 0 for absent. Other families ride as usual. |
+| `extras` | Each one's `family`, `name` and `cost`. |
+| `pickup_order` | Replaces the term's. |
+| `round_trip` | If true, the route goes on from the school to the driver's stop. |
+| `home` | If true, that whole route is driven backwards, and each road is priced in that direction. |
+
+Each run is priced and divided as a single trip is, and needs only the roads that its own groups
+would drive. But a tie for a spare cent goes to the family that has paid the fewest on earlier runs,
+and then to the one that's listed first.
+
+The report has a statement for each family, and ends with the fewest transfers that clear every
+balance, or with "Everyone is square."
+
+    Berg      Share  Paid as driver
+      Mon      7.33            0.00
+      Tue      2.00           12.10
+      In all   9.33           12.10
+      Berg is owed 2.77
+
+    Ito pays Diaz 1.07
+    Ito pays Berg 2.77
+
+With `--json`, the result has:
+
+- `runs`: each as a single trip's result, plus its `label`.
+- `balances`: each `family`, with its `shares`, the cost of the runs that it `drove`, the payments
+  that it `sent` and `received`, and its `balance`, which is positive if it's owed.
+- `transfers`: `from`, `to` and `amount`, by payer and then receiver, in the families' order.
+
+The whole term is refused for whatever would refuse a trip, a blank or repeated label, an unknown
+family, or a payment that's zero or to oneself. To keep the sums exact, it's also refused if its
+runs' costs and its payments add up to more than 10,000,000,000,000,000. The refusal says which run
+or payment is at fault.
 
 ## The library
 
@@ -78,11 +125,13 @@ fn main() {
 ```
 
 trips.stet has the input, carpool.stet the result, and report.stet's `text` lays a result out.
+For a term, pass a `terms.Term` to `ledger.settle`, and its result to `report.statements`. A run's
+`Settlement` is `run.settlement.value`.
 [NOTES.md](NOTES.md) has the choices that were made where the spec is silent.
 
 ## What's proved, and what's only tested
 
-These are proved of `carpool.settle`, for every trip.
+These are proved of `carpool.settle`, for every trip. A term's rules come after them.
 
 **Which trips are settled**
 
@@ -125,12 +174,31 @@ Shapley value to be the average over every order of eight members, where those b
 families add nothing. That this equals the textbook formula for the families alone is only tested,
 against a separate slow model that has to give the very same settlement on generated trips.
 
+**A term**
+
+These are proved of `ledger.settle`. No term makes it panic or overflow, and if a term is settled:
+
+- Each run is settled as a trip, which keeps the rules above but for who pays a tied cent. That's
+  the family that has paid the fewest spare cents on earlier runs, and then the one that's listed
+  first. Toll items break ties in the same order. Which trip a run stands for (its start, order and
+  extras) is only tested.
+- A run's distance and tolls are those of the term's roads along its route, in the direction driven.
+- Two families with the same stop, and equal riders on every run, are at most a cent apart over the
+  whole term, before extras.
+- A balance is the cost of the runs that the family drove, plus the payments that it sent, less its
+  shares and the payments that it received. The balances add up to zero.
+- The transfers leave every family at exactly zero. Each goes from a family that owes to one that's
+  owed, so nobody both pays and receives.
+
 The ranges of numbers, the limit of eight families and the rule against blank names are checked at
 run time, as a trip is read or built. JSON that breaks one is refused, and code that does so panics.
 
 These are only tested:
 
+- Which terms are refused, and that a refusal names the right run or payment.
+- That no shorter list of transfers would do, against a separate slow search, and their order.
 - Reading the JSON, and writing it.
-- The report, and the wording of each refusal.
-- The command's options and exit codes, and that it gets through the largest trip.
+- The report, the statements, and the wording of each refusal.
+- The command's options and exit codes, that it gets through the largest trip and the costliest
+  term, and that 1,000 runs of eight families take under five seconds.
 - That another project can add the library, and run the example above.

@@ -2,18 +2,20 @@
 
 ## Open questions about the spec
 
-1. **On a `home` run, which of two equally cheap detours does a group take?** A trip skips "the last
-   stop at which they differ". That's read as last in the pickup order, and not last on the way home,
-   so a run home has the same bills as the run there if each road is the same both ways. The other
-   reading would change how much of a bill is called tolls, and no total.
+1. **May parking set two neighbors two cents apart?** Odd cents for parking go in turn "as spare cents
+   do", which is read as by earlier runs and then by who's listed first. So one family could pay both
+   a spare cent and an odd cent on a run, while another with the same stop and riders pays neither.
+   That would break the spec, and rules 2 and 16, so they're kept, and just then the family is passed
+   over (rule 14). If three such families share a fare of 1.00 and parking of 1.00, they pay 0.67,
+   0.67 and 0.66, and not 0.68, 0.66 and 0.66. A family with no such neighbor can pay both cents.
 
 ## Rules that must always hold
 
 Of a single trip:
 
 1. The shares add up to the trip's cost, to the cent.
-2. Families with the same stop and number of riders pay the same for the ride, apart from one
-   rounding cent. Only their own extras can set them further apart.
+2. Families with the same stop and number of riders pay the same for the ride, parking included,
+   apart from one rounding cent. Only their own extras can set them further apart.
 3. A family with nobody in the car pays nothing.
 4. What I pay for distance and tolls is my family's average added cost, rounded down, plus any spare
    cent. Spare cents go to the families that lost the most by rounding down. In a tie, the family
@@ -29,25 +31,32 @@ Of a single trip:
 11. A group's price is that of the cheapest run that picks up its riders.
 12. What I pay for tolls is my family's average added tolls, rounded as in rule 4. The tolls on the
     bills add up to those on the route.
+13. If anybody rides, the parking on the bills adds up to the fee, to the cent, and the families in
+    the car pay the same for it, to within a cent. If nobody rides, it isn't charged. It doesn't
+    change the route, or what I pay on that run for distance, tolls, riders or extras.
+14. Each odd cent for parking goes to the first family in the car that has none yet, in the order
+    that breaks a tie for a spare cent. But a family is passed over for as long as that cent would
+    put it two cents ahead of one with the same stop and number of riders.
 
 Of a term:
 
-13. Every run keeps rules 1 to 12, but for who pays a tied cent. That's the family that has paid the
-    fewest spare cents on earlier runs, and then the one that's listed first. Only spare cents for
-    distance and tolls together are counted, and toll items break ties in the same order.
-14. Two families with the same stop, and equal riders on every run, have shares at most one cent
+15. Every run keeps rules 1 to 14, but for who pays a tied cent. That's the family that has paid the
+    fewest spare cents on earlier runs, and then the one that's listed first. Spare cents for distance
+    and tolls together are counted, and so are odd cents for parking. Toll items break ties in the
+    same order, and their cents aren't counted.
+16. Two families with the same stop, and equal riders on every run, have shares at most one cent
     apart over the whole term, before extras.
-15. A run starts at the driver's stop and picks up there first. A `home` run is that whole route
+17. A run starts at the driver's stop and picks up there first. A `home` run is that whole route
     backwards, and each road is priced in the direction driven.
-16. My balance is the cost of the runs that I drove, plus the payments that I sent, less my shares and
+18. My balance is the cost of the runs that I drove, plus the payments that I sent, less my shares and
     the payments that I received. The balances add up to zero.
-17. The transfers leave every family at exactly zero, and no shorter list would. Nobody both pays and
+19. The transfers leave every family at exactly zero, and no shorter list would. Nobody both pays and
     receives.
-18. A term with any fault is refused whole, and the refusal says which run or payment has it.
+20. A term with any fault is refused whole, and the refusal says which run or payment has it.
 
 ## Other rules
 
-The owner has decided these eight:
+The owner has decided these nine:
 
 - A group is priced by its cheapest route, which may pass other stops that have riders. Otherwise a
   stop that avoids a toll could get a family paid to ride.
@@ -64,6 +73,8 @@ The owner has decided these eight:
   toll of 1.00, Ito's bill has 0.50 for tolls and Berg's has -0.50.
 - Names that only look alike aren't the same. "Ito" and "Ito " are two families and get two bills,
   and so are two encodings of "José".
+- On a `home` run, a tie between two detours goes by the pickup order, and not the order driven. So a
+  run home has the same bills as the run there if each road is the same both ways.
 
 For a trip, and for each run of a term:
 
@@ -83,13 +94,14 @@ For a trip, and for each run of a term:
   are refused and not rounded.
 - To keep the arithmetic exact, an amount is at most a billion, a distance or a rate at most 100,000,
   and a family has at most 10,000 riders and a million extras.
-- The report leaves out distance, tolls or riders where the amount is 0.
+- The report leaves out distance, tolls, parking or riders where the amount is 0.
 - In the report, a control character in a name shows as U+FFFD, and an invisible direction mark is
   left out. The JSON keeps names as they were given.
 
 For a term:
 
-- Every spare cent for distance and tolls is counted, whether or not a tie decided it.
+- Every spare cent for distance and tolls is counted, whether or not a tie decided it. With an odd
+  cent for parking, a family can pay two on one run.
 - Its families, roads and pickup order are checked even if it has no runs. But a stop has to be in a
   pickup order only for a run on which it has riders and isn't the driver's.
 - A road may name the school, a family's stop, or a stop in the term's or any run's pickup order.

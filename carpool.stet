@@ -5,6 +5,7 @@ pub module
 
 import json { Json }
 import ./src/groups { Group, Member }
+import ./src/parking
 import ./src/rounding
 import ./src/routes
 import ./src/runs
@@ -17,7 +18,7 @@ pub data Settlement {
   driver: Name,
   route: List<Name>,  // Empty if nobody rode.
   distance: Length,
-  cost: Money,          // All that the run cost: running costs, tolls and extras.
+  cost: Money,          // All that the run cost: running costs, tolls, parking and extras.
   shares: List<Share>,  // One for each of the trip's families, in the same order.
   due_to_driver: Money,
 }
@@ -28,6 +29,7 @@ pub data Share {
   family: Name,
   for_distance: Money,
   for_tolls: Money,
+  for_parking: Money = 0,
   for_riders: Money,
   extras: List<Extra>,
   waived_extras: List<Extra>,  // Not charged, since the family had nobody in the car.
@@ -37,14 +39,17 @@ pub data Share {
 
 pub Settlement is Json
 
-// How many spare cents each family has paid for distance and tolls together. Any places beyond the
-// last family are unused.
+// How many spare cents each family has paid for distance and tolls together, and for parking. Any
+// places beyond the last family are unused.
 pub type SpareCents = List<Size> where it.size == groups.max_members
 internal const no_spare_cents: SpareCents = [0, 0, 0, 0, 0, 0, 0, 0]
 
 // What a family pays apart from its extras, in cents.
 internal spec fn ride_cents(share: Share) -> Int {
-  share.for_distance.units + share.for_tolls.units + share.for_riders.units
+  share.for_distance.units
+    + share.for_tolls.units
+    + share.for_parking.units
+    + share.for_riders.units
 }
 
 // Whether `parts` are the first members' Shapley values in whole cents. Only one list of each size
@@ -259,6 +264,7 @@ internal fn settle_after(trip: Trip, paid: SpareCents) -> (Settlement, SpareCent
   // neighbors could end up two cents apart.
   (fare_cents, spare) = divide(fares.map(fare => fare.price), paid)
   (toll_cents, _) = divide(fares.map(fare => fare.tolls), paid)
+  (parking_cents, odd) = parking.split(trip.parking, trip.families, paid, spare)
   spec prices = fares.map(fare => fare.price)
   prove every member: Member { shapley.saves_nothing(prices, member) }
   prove every member: Member {
@@ -281,6 +287,7 @@ internal fn settle_after(trip: Trip, paid: SpareCents) -> (Settlement, SpareCent
       trip.families[member],
       Money.units(fare_cents[member]),
       Money.units(toll_cents[member]),
+      Money.units(parking_cents[member]),
     )
   })
 
@@ -323,12 +330,14 @@ internal fn settle_after(trip: Trip, paid: SpareCents) -> (Settlement, SpareCent
     driver: trip.driver,
     route: routes.driven(trip),
     distance: whole_run.distance,
-    cost: Money.units(whole_run.price) + trip.families.sum(family => own_costs(trip, family)),
+    cost: Money.units(whole_run.price)
+      + parking.charged(trip.parking, trip.families)
+      + trip.families.sum(family => own_costs(trip, family)),
     due_to_driver: total_due(shares),
     shares,
   }
 
-  (settled, spare)
+  (settled, List.filled_by(spare.size, i => if i < odd.size { spare[i] + odd[i] } else { 0 }))
 }
 
 // Listing, changing or leaving out a road that no group would drive changes nobody's bill.
@@ -458,15 +467,16 @@ fn own_costs(trip: Trip, family: Family) -> Money {
 
 fn rider_costs(trip: Trip, family: Family) -> Money { trip.running_costs.per_rider * family.riders }
 
-fn share(trip: Trip, family: Family, fare: Money, tolls: Money) -> Share {
+fn share(trip: Trip, family: Family, fare: Money, tolls: Money, for_parking: Money) -> Share {
   proved require fare.units.abs() <= shapley.max_price, tolls.units.abs() <= shapley.max_price
   claim never panics
 
-  total = fare + own_costs(trip, family)
+  total = fare + for_parking + own_costs(trip, family)
   Share {
     family: family.name,
     for_distance: fare - tolls,
     for_tolls: tolls,
+    for_parking,
     for_riders: rider_costs(trip, family),
     extras: if family.riders > 0 { family.extras } else { [] },
     waived_extras: if family.riders > 0 { [] } else { family.extras },

@@ -1,4 +1,4 @@
-import ./src/samples { family, road, village }
+import ./src/samples { family, road, toll_village, village }
 
 fn totals(trip: Trip) -> List<Money> { settle(trip).shares.map(share => share.total) }
 
@@ -134,6 +134,41 @@ test "the spare cent goes to the family that lost the most, wherever it's listed
   expect totals(trip) == [0.14, 0.02, 0.02]
 }
 
+fn parking_items(trip: Trip) -> List<Money> { settle(trip).shares.map(share => share.for_parking) }
+
+test "parking is split among families and not children, and is due to the driver" {
+  trip = Trip { ..toll_village(), parking: 3 }
+  expect parking_items(trip) == [1, 1, 1] and totals(trip) == [2.34, 2.33, 8.33]
+  expect settle(trip).cost == 13 and settle(trip).due_to_driver == 10.66
+}
+
+test "the odd cents for parking go to the families that are listed first" {
+  var trip = Trip { ..village(), parking: 1 }
+  trip.families[1].riders = 2
+  expect parking_items(trip) == [0.34, 0.33, 0.33] and totals(trip) == [1.34, 1.33, 7.33]
+  trip.parking = 0.02
+  expect parking_items(trip) == [0.01, 0.01, 0] and totals(trip) == [1.01, 1.01, 7]
+}
+
+test "parking isn't charged if nobody rides" {
+  var trip = Trip { ..village(), parking: 2.5 }
+  for edit each_family in trip.families { each_family.riders = 0 }
+  expect totals(trip) == [0, 0, 0] and settle(trip).cost == 0 and settle(trip).due_to_driver == 0
+}
+
+test "neighbors stay within a cent when both the fare and the parking need rounding" {
+  var trip = Trip { ..village(), parking: 1 }
+  trip.families = [family("Ito", "Elm"), family("Diaz", "Elm"), family("Berg", "Elm")]
+  trip.roads = [road("Elm", "School", 2)]
+  expect parking_items(trip) == [0.33, 0.34, 0.33] and totals(trip) == [0.67, 0.67, 0.66]
+}
+
+test "a family with no such neighbor can pay both cents, and both are counted" {
+  (settlement, spare_cents) = settle_after(Trip { ..toll_village(), parking: 1 }, no_spare_cents)
+  expect settlement.shares.map(share => share.total) == [1.68, 1.66, 7.66]
+  expect spare_cents == [2, 0, 0, 0, 0, 0, 0, 0]
+}
+
 // Ito has no child on board, and no road joins Elm, where the run starts, to the school.
 fn favor() -> Trip {
   var trip = village()
@@ -206,6 +241,7 @@ test "the largest numbers that a trip can hold don't overflow" {
     school: "School",
     return_to: "Start",
     running_costs: trips.RunningCosts { per_distance: 100_000, per_rider: 1_000_000_000 },
+    parking: 1_000_000_000,
     families: stops.map(stop => Family { name: stop, stop, riders: 10_000, extras }),
     roads: [],
   }
@@ -217,7 +253,7 @@ test "the largest numbers that a trip can hold don't overflow" {
     }
   }
 
-  // Ten legs at 11 billion are split evenly, and then come the riders and the extras.
+  // Ten legs at 11 billion and the parking are split evenly, and then come the riders and extras.
   expect totals(trip)
-    == List.filled(8, Money(13_750_000_000 + 10_000_000_000_000 + 1_000_000_000_000_000))
+    == List.filled(8, Money(13_875_000_000 + 10_000_000_000_000 + 1_000_000_000_000_000))
 }

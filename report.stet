@@ -33,6 +33,7 @@ fn bill(share: Share, driver: Str) -> List<List<Text>> {
   for (label, amount) in [
     ("Distance", share.for_distance),
     ("Tolls", share.for_tolls),
+    ("Parking", share.for_parking),
     ("Riders", share.for_riders),
   ] {
     if amount != 0 { rows.push(row("  {label}", amount)) }

@@ -1,5 +1,19 @@
-import ./src/samples { household, payment, three_runs, village_term }
+import ./src/samples { household, payment, three_runs, toll_village, village, village_term }
 import ./terms { Run, Term }
+import ./trips { Trip }
+
+// Returns the last of a trip's three bills, with one space between its words.
+fn last_bill(trip: Trip) -> Text {
+  text(carpool.settle(trip)).split_text("\n\n").list()[3].words().list().join(" ")
+}
+
+test "a bill has parking after tolls and before riders, unless it's 0" {
+  var trip = Trip { ..toll_village(), parking: 3 }
+  expect last_bill(trip) == "Berg Distance 7.00 Tolls 0.33 Parking 1.00 Due to Ito 8.33"
+  trip.running_costs.per_rider = 0.25
+  expect last_bill(trip) == "Berg Distance 7.00 Tolls 0.33 Parking 1.00 Riders 0.25 Due to Ito 8.58"
+  expect last_bill(Trip { ..village(), parking: 0.02 }) == "Berg Distance 7.00 Due to Ito 7.00"
+}
 
 fn printed(term: Term) -> Text { statements(ledger.settle(term)) }
 

@@ -28,6 +28,7 @@ pub data Trip {
   school: Name,
   return_to: Name? = none,  // Where the car goes after school, if that drive is shared too.
   running_costs: RunningCosts,
+  parking: Cost = 0,  // What the driver paid to park. It's split among the families in the car.
   families: Families,
   roads: List<Road>,
 }

@@ -63,6 +63,9 @@ test "a number or a name that's out of range is refused as it's read" {
     (`"per_distance":0.5000`, `"per_distance":0.50001`, "running_costs.per_distance"),
     (`"per_distance":0.5000`, `"per_distance":100000.0001`, "running_costs.per_distance"),
     (`"per_rider":0.00`, `"per_rider":-1`, "running_costs.per_rider"),
+    (`"parking":0.00`, `"parking":-1`, "parking"),
+    (`"parking":0.00`, `"parking":1.005`, "parking"),
+    (`"parking":0.00`, `"parking":1000000000.01`, "parking"),
     (`"extras":[]`, `"extras":[{"name":"Refund","cost":-1}]`, "families[0].extras[0].cost"),
     (`"Berg"`, `" "`, "families[2].name"),
   )

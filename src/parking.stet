@@ -1,6 +1,11 @@
 // Splits a parking fee evenly among the families in the car, in whole cents.
 import ../trips { Cost, Family }
 
+// A run with no riders costs nothing, even if the driver paid to park.
+pub fn charged(fee: Cost, families: [Family]) -> Cost {
+  if families.any(family => family.riders > 0) { fee } else { 0 }
+}
+
 // Returns what each family pays in cents, and the odd cent in that, if it has one. The families
 // have `paid` some spare cents on earlier runs, and pay the `spare` ones for this run's fare.
 pub fn split(

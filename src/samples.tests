@@ -28,15 +28,22 @@ pub fn village() -> Trip {
   }
 }
 
-// The village for a term, in which Diaz has two riders and each road to the school has a toll.
+// The same village, where Diaz has two riders and each road to the school has a toll.
+pub fn toll_village() -> Trip {
+  var trip = village()
+  trip.families[1].riders = 2
+  trip.roads = trip.roads.map(leg => Road { ..leg, toll: if leg.to == "School" { 1 } else { 0 } })
+  trip
+}
+
 pub fn village_term(runs: [Run], payments: [Payment] = []) -> Term {
-  trip = village()
+  trip = toll_village()
   Term {
     school: trip.school,
     pickup_order: trip.pickup_order,
     running_costs: trip.running_costs,
-    families: [household("Ito", "Elm"), household("Diaz", "Oak", 2), household("Berg", "Farm")],
-    roads: trip.roads.map(leg => Road { ..leg, toll: if leg.to == "School" { 1 } else { 0 } }),
+    families: trip.families.map(each => household(each.name, each.stop, each.riders)),
+    roads: trip.roads,
     runs,
     payments,
   }

@@ -35,6 +35,12 @@ const monday_report = """
 
   """
 
+const bad_amounts: List<(Text, Text)> = [
+  ("-1", "must be 0 to 1000000000"),
+  ("1.005", "must have at most 2 digits after the point"),
+  ("1000000000.01", "must be 0 to 1000000000"),
+]
+
 fn with_tool(scene: fn()) {
   scenarios.run(main, autostart: false, files: [("monday.json", monday)], scene)
 }
@@ -65,11 +71,31 @@ test "--json keeps the names and the decimal places that other programs read" wi
       `{"driver":"Ito","route":["Elm","Farm","Oak","School"],"distance":18.000,"cost":15.10,`
     )
     expect printed.contains(
-      `{"family":"Diaz","for_distance":1.00,"for_tolls":0.33,"for_riders":0.50,`
-        + `"extras":[{"name":"Lunch","cost":4.10}],"waived_extras":[],`
+      `{"family":"Diaz","for_distance":1.00,"for_tolls":0.33,"for_parking":0.00,`
+        + `"for_riders":0.50,"extras":[{"name":"Lunch","cost":4.10}],"waived_extras":[],`
         + `"total":5.93,"due_to_driver":5.93}`
     )
     expect printed.ends_with(`}],"due_to_driver":13.51}`)
+  })
+}
+
+test "a result that was written before there was parking can still be read" {
+  settlement = carpool.settle(json.decode<Trip>(monday))
+  older = json.encode(settlement).replace(`"for_parking":0.00,`, "")
+  expect not older.contains("parking") and json.decode_strict<Settlement>(older) == settlement
+}
+
+fn monday_with_parking(fee: Str) -> Text {
+  monday.replace(`"driver": "Ito",`, "\"driver\": \"Ito\", \"parking\": {fee},")
+}
+
+test "a trip's parking is read and billed, or refused as any other amount is" with scenarios {
+  with_tool(() => {
+    printed = run_command("--json", input: monday_with_parking("3")).stdout.words().list().join("")
+    expect printed.count(`"for_parking":1.00,`) == 3 and printed.contains(`"cost":18.10,`)
+    for (fee, reason) in bad_amounts {
+      expect run_command("", input: monday_with_parking(fee)) == refusal("\"parking\": {reason}")
+    }
   })
 }
 

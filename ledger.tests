@@ -183,3 +183,56 @@ test "a term with only payments is cleared by the fewest transfers" {
   expect balances(term) == [6, 5, -5, -3, -3]
   expect who_pays(term) == ["Berg > Diaz 5.00", "Shah > Ito 3.00", "Cole > Ito 3.00"]
 }
+
+fn parking_items(run: Settlement) -> List<Money> { run.shares.map(share => share.for_parking) }
+
+test "a family that's absent pays no parking" {
+  term = village_term([
+    Run { label: "Wed", driver: "Diaz", riders: Map.of_pairs([("Berg", 0)]), parking: 3 },
+  ])
+  run = settled(term)[0]
+  expect run.cost == 8 and parking_items(run) == [1.5, 1.5, 0] and totals(run) == [5, 3, 0]
+  expect who_pays(term) == ["Ito > Diaz 5.00"]
+}
+
+test "a driver with no riders gets all the parking back, unless nobody rode" {
+  var term = favors()
+  for edit run in term.runs { run.parking = 2.5 }
+  [favor, empty] = settled(term) else panic("there are two runs")
+  expect totals(favor) == [0, 8.5, 0] and empty.cost == 0
+  expect who_pays(term) == ["Diaz > Berg 8.50"]
+}
+
+test "the families take turns to pay the odd cent for parking" {
+  var term = village_term(List.filled_by(3, i => Run { label: "{i}", driver: "Ito", parking: 1 }))
+  for edit leg in term.roads { leg.toll = 0 }
+  expect settled(term).map(run => parking_items(run))
+    == [[0.34, 0.33, 0.33], [0.33, 0.34, 0.33], [0.33, 0.33, 0.34]]
+  expect settle(term).balances.map(each => each.shares) == [4, 4, 22]
+  expect who_pays(term) == ["Diaz > Ito 4.00", "Berg > Ito 22.00"]
+}
+
+test "an odd cent for parking counts when a later run has a spare cent" {
+  term = village_term([
+    Run { label: "Mon", driver: "Berg", pickup_order: ["Oak", "Elm"], parking: 1 },
+    Run { label: "Tue", driver: "Ito" },
+  ])
+  [mon, tue] = settled(term) else panic("there are two runs")
+  expect mon.cost == 9 and parking_items(mon) == [0.34, 0.33, 0.33]
+  expect totals(mon) == [4.34, 2.33, 2.33]
+  expect tue.cost == 10 and totals(tue) == [1.33, 1.34, 7.33]
+}
+
+test "neighbors with parking end a term within a cent of each other" {
+  var term = neighbors(1000)
+  for edit run in term.runs { run.parking = 1 }
+  expect settle(term).balances.map(each => each.shares) == [666.67, 666.67, 666.66]
+}
+
+test "a neighbor who has paid far fewer spare cents still isn't two ahead on one run" {
+  var term = neighbors(7)
+  for edit run in term.runs[..6] { (run.riders["Ito"], run.parking) = (0, 0.01) }
+  term.runs[6].parking = 1
+  expect settle(term).runs[5].spare_cents_paid[..3] == [0, 3, 3]
+  expect totals(settled(term)[6]) == [0.67, 0.67, 0.66]
+}

@@ -30,6 +30,7 @@ pub data Run {
   driver: Name,  // The run starts at this family's stop, and picks up there first.
   riders: Map<Text, Riders> = Map(),  // By family. One that isn't here rides as usual.
   extras: List<Extra> = [],
+  parking: Cost = 0,
   pickup_order: List<Name>? = none,  // Replaces the term's.
   home: Bool = false,                // The whole route is driven backwards.
   round_trip: Bool = false,          // The route goes on from the school to the driver's stop.
@@ -205,6 +206,7 @@ internal fn Term.trip(self, run: Run, roads: [Road]) -> Trip fails Fault {
     school: @school,
     return_to: if run.round_trip { driver.stop } else { none },
     running_costs: @running_costs,
+    parking: run.parking,
     families: @families.map(family => family.on(run)),
     roads: roads.map(road => if run.home {
       Road { ..road, from: road.to, to: road.from }

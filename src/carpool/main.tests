@@ -279,6 +279,22 @@ test "a term that's refused prints only the reason, and the run or payment at fa
   })
 }
 
+fn term_with_parking(fee: Str) -> Text {
+  term.replace(`"label": "Tue",`, "\"label\": \"Tue\", \"parking\": {fee},")
+}
+
+test "a run's parking is in the statements, or is refused with the run's position" with scenarios {
+  with_tool(() => {
+    printed = run_command("--term", input: term_with_parking("3")).stdout
+    expect printed.contains("  Tue      3.00           15.10\n")
+    expect printed.ends_with("\n\nIto pays Diaz 0.07\nIto pays Berg 4.77\n")
+    for (fee, reason) in bad_amounts {
+      expect run_command("--term", input: term_with_parking(fee))
+        == refusal("\"runs[1].parking\": {reason}")
+    }
+  })
+}
+
 test "a trip isn't read as a term, or a term as a trip" with scenarios {
   with_tool(() => {
     expect run_command("--term monday.json").exit_code == 1

@@ -4,7 +4,7 @@
 import random
 import ../carpool { Settlement, Share, settle }
 import ./samples { family, road }
-import ../trips { Extra, Family, Length, Money, Rate, Road, RunningCosts, Trip }
+import ../trips { Cost, Extra, Family, Length, Money, Rate, Road, RunningCosts, Trip }
 
 // Any number of stops can be drawn, so that some trips have many neighbors and others have none.
 // The distances are unrelated, so a detour is often cheaper than the direct road. The start, the
@@ -54,7 +54,13 @@ pub fn generated_trip(seed: u64) -> Trip {
     }
   }
 
+  trip.parking = generated_parking(edit rng)
   trip
+}
+
+// It's often none, or too little for each family to pay a cent.
+pub fn generated_parking(edit rng: random.Rng) -> Cost {
+  Cost.units(rng.below([1, 9, 2000][rng.below(3)]))
 }
 
 // Here a unit of distance costs as much as a toll, and no road is long, so routes often tie.
@@ -223,6 +229,33 @@ fn model_parts(trip: Trip, edit paid: List<Int>, price: fn([Family]) -> Int) -> 
   })
 }
 
+// The families in the car line up by the spare cents that they've paid on `earlier` runs, and then
+// as they're listed. Each odd cent goes to the first in line who can pay it and stay within a cent
+// of every neighbor with as many riders, and that family leaves the line.
+fn model_parking(trip: Trip, fares: [Money], earlier: [Int], edit paid: List<Int>) -> List<Money> {
+  var line = List.filled_by(trip.families.size, i => i).filter(i => trip.families[i].riders > 0)
+  line.sort_by(i => (earlier[i], i))
+  in_car = copy line
+  var parts = List.filled(trip.families.size, Money(0))
+  for i in in_car { parts[i] = Money.units(trip.parking.units / in_car.size) }
+  while not in_car.is_empty() and parts.sum() < trip.parking {
+    first = line.find_where(i => in_car.all(j => {
+      not are_neighbors(trip, i, j) or fares[i] + parts[i] <= fares[j] + parts[j]
+    })) else panic("somebody can pay it")
+
+    payer = line.remove(first)
+    parts[payer] += 0.01
+    paid[payer] += 1
+  }
+
+  parts
+}
+
+fn are_neighbors(trip: Trip, i: Int, j: Int) -> Bool {
+  (a, b) = (trip.families[i], trip.families[j])
+  a.stop == b.stop and a.riders == b.riders
+}
+
 fn model_settlement(trip: Trip) -> Settlement {
   var paid = List.filled(trip.families.size, 0)
   model_settlement_in_term(trip, false, edit paid)
@@ -231,23 +264,27 @@ fn model_settlement(trip: Trip) -> Settlement {
 // `paid` counts each family's spare cents. A run home is priced along its routes, backwards.
 pub fn model_settlement_in_term(trip: Trip, home: Bool, edit paid: List<Int>) -> Settlement {
   ranked = ranked_runs(trip, home)
+  earlier = copy paid
   var uncounted = copy paid
   fares = model_parts(trip, edit paid, group => {
     if home { model_run(trip, ranked, group).price } else { model_price(trip, group) }
   })
 
   tolls = model_parts(trip, edit uncounted, group => model_run(trip, ranked, group).tolls)
+  parking = model_parking(trip, fares, earlier, edit paid)
   whole_run = model_run(trip, ranked, trip.families)
   var shares = List<Share>(), cost = Money.units(whole_run.price), kept: Money = 0
   for i, payer in trip.families {
     for_riders = trip.running_costs.per_rider * payer.riders
-    own = if payer.riders == 0 { 0 } else { for_riders + payer.extras.sum(extra => extra.cost) }
+    extras = payer.extras.sum(extra => extra.cost)
+    own = if payer.riders == 0 { 0 } else { parking[i] + for_riders + extras }
     cost += own
     if payer.name == trip.driver { kept = fares[i] + own }
     shares.push(Share {
       family: payer.name,
       for_distance: fares[i] - tolls[i],
       for_tolls: tolls[i],
+      for_parking: parking[i],
       for_riders,
       extras: payer.extras.filter(_ => payer.riders > 0),
       waived_extras: payer.extras.filter(_ => payer.riders == 0),
@@ -303,6 +340,48 @@ test "nobody is treated unfairly" (seed: u64) {
       }
     }
   }
+}
+
+test "parking changes nothing on a bill but its own item and the totals" (seed: u64) {
+  trip = generated_trip(seed)
+  (parked, free) = (settle(trip), settle(Trip { ..trip, parking: 0 }))
+  expect parked.route == free.route and parked.distance == free.distance
+  for i, share in parked.shares {
+    due_to_driver = if share.family == trip.driver { 0 } else { share.total - share.for_parking }
+    expect free.shares[i]
+      == Share { ..share, for_parking: 0, total: share.total - share.for_parking, due_to_driver }
+  }
+}
+
+// With only two stops, most families have a neighbor.
+fn crowded_trip(seed: u64) -> Trip {
+  var trip = generated_trip(seed)
+  for i, edit member in trip.families {
+    member.stop = trip.pickup_order[i % min(2, trip.pickup_order.size)]
+    member.riders = min(member.riders, 1)
+  }
+
+  trip
+}
+
+test "a settlement is exactly the model's when many families are neighbors" (seed: u64) {
+  trip = crowded_trip(seed)
+  expect settle(trip) == model_settlement(trip)
+}
+
+test "odd cents go to those listed first, unless that sets neighbors two cents apart" (seed: u64) {
+  trip = crowded_trip(seed)
+  shares = settle(trip).shares
+  in_car = List.filled_by(shares.size, i => i).filter(i => trip.families[i].riders > 0)
+  var in_order = List.filled(shares.size, Money(0))
+  for turn, i in in_car {
+    in_order[i] = Money.units((trip.parking.units - turn).ceil_div(in_car.size))
+  }
+
+  rides =
+    List.filled_by(shares.size, i => shares[i].for_distance + shares[i].for_tolls + in_order[i])
+  clash = in_car.any(i => in_car.any(j => are_neighbors(trip, i, j) and rides[i] - rides[j] > 0.01))
+  expect (shares.map(share => share.for_parking) != in_order) == clash
 }
 
 test "a family with no riders changes nobody's bill" (seed: u64) {

@@ -2,7 +2,7 @@
 // ticket, and calls none of the library's code.
 import random
 import ../ledger { Balance }
-import ./model { generated_trip, model_settlement_in_term, trip_with_ties }
+import ./model { generated_parking, generated_trip, model_settlement_in_term, trip_with_ties }
 import ./samples { household, payment }
 import ../terms { Run, Term }
 import ../trips { Money, Name, Trip }
@@ -47,6 +47,7 @@ fn generated_term(seed: u64) -> Term {
       run.pickup_order = order
     }
 
+    run.parking = generated_parking(edit rng)
     term.runs.push(run)
   }
 
@@ -87,6 +88,7 @@ fn model_trip(term: Term, run: Run) -> Trip {
     school: term.school,
     return_to: if run.round_trip { start } else { none },
     running_costs: term.running_costs,
+    parking: run.parking,
     families,
     roads: term.roads,
   }

@@ -52,6 +52,10 @@ internal spec fn ride_cents(share: Share) -> Int {
     + share.for_riders.units
 }
 
+spec fn cents_beyond_fare(share: Share) -> Int {
+  share.for_parking.units + share.for_riders.units + share.extras.sum(extra => extra.cost).units
+}
+
 // Whether `parts` are the first members' Shapley values in whole cents. Only one list of each size
 // can be: it adds up to the whole price, each part is less than a cent from its exact value, and
 // the spare cents go to those who come first.
@@ -153,11 +157,38 @@ internal fn settle_after(trip: Trip, paid: SpareCents) -> (Settlement, SpareCent
     }
   }
 
+  // If anybody rides, the parking on the bills adds up to the fee. Otherwise none is charged.
+  claim if succeeds {
+    settlement.shares.sum(share => share.for_parking.units)
+      == if trip.families.any(family => family.riders > 0) { trip.parking.units } else { 0 }
+  }
+
+  // The families in the car pay the same for parking, to within a cent.
+  claim if succeeds {
+    every a in settlement.shares {
+      every j, b in settlement.shares {
+        if trip.families[j].riders > 0 { a.for_parking.units - b.for_parking.units <= 1 }
+      }
+    }
+  }
+
+  // Its odd cents are those that `parking.split` gives in turn, after the fare's spare cents.
+  claim if succeeds and routes.fares_by_group(trip) returns fares {
+    fare_spare_cents = divide(fares.map(fare => fare.price), paid).1
+    every i, share in settlement.shares {
+      share.for_parking.units
+        == parking.split(trip.parking, trip.families, paid, fare_spare_cents).0[i]
+    }
+  }
+
   // A family with nobody in the car pays nothing.
   claim if succeeds {
     every i, share in settlement.shares {
       if trip.families[i].riders == 0 {
-        share.total == 0 and share.due_to_driver == 0 and share.for_tolls == 0
+        share.total == 0
+          and share.due_to_driver == 0
+          and share.for_tolls == 0
+          and share.for_parking == 0
       }
     }
   }
@@ -165,7 +196,9 @@ internal fn settle_after(trip: Trip, paid: SpareCents) -> (Settlement, SpareCent
   // Nobody is paid to ride, or pays more than the whole trip cost.
   claim if succeeds {
     every share in settlement.shares {
-      share.for_distance + share.for_tolls >= 0 and 0 <= share.total <= settlement.cost
+      share.for_distance + share.for_tolls >= 0
+        and share.for_parking >= 0
+        and 0 <= share.total <= settlement.cost
     }
   }
 
@@ -186,9 +219,8 @@ internal fn settle_after(trip: Trip, paid: SpareCents) -> (Settlement, SpareCent
       and settlement.shares.sum(share => share.for_tolls.units)
         == runs.tolls_along(trip, settlement.route)
       and settlement.cost.units
-        == runs.price_along(trip, settlement.route) + settlement.shares.sum(
-          share => share.for_riders.units + share.extras.sum(extra => extra.cost).units
-        )
+        == runs.price_along(trip, settlement.route)
+          + settlement.shares.sum(share => cents_beyond_fare(share))
   }
 
   // Each group's fare, which the next two claims start from, is that of its cheapest run.
@@ -197,13 +229,11 @@ internal fn settle_after(trip: Trip, paid: SpareCents) -> (Settlement, SpareCent
       and every group: Group { routes.is_fare_of(trip, group, fares[group]) }
   }
 
-  // The trip costs the whole run's fare, plus riders and extras. A family's part of that fare is
-  // within a cent of its average added cost.
+  // The trip costs the whole run's fare, plus parking, riders and extras. A family's part of that
+  // fare is within a cent of its average added cost.
   claim if succeeds and routes.fares_by_group(trip) returns fares {
     settlement.cost.units
-        == fares[groups.everyone].price + settlement.shares.sum(
-          share => share.for_riders.units + share.extras.sum(extra => extra.cost).units
-        )
+        == fares[groups.everyone].price + settlement.shares.sum(share => cents_beyond_fare(share))
       and every i, share in settlement.shares {
         (
           (share.for_distance + share.for_tolls).units * order_count
@@ -226,16 +256,18 @@ internal fn settle_after(trip: Trip, paid: SpareCents) -> (Settlement, SpareCent
       )
   }
 
-  // A family's spare cent is what it pays for distance and tolls beyond its value, rounded down.
+  // A family's spare cents are what it pays for distance, tolls and parking beyond its value and
+  // its even part, each rounded down.
   claim if succeeds and routes.fares_by_group(trip) returns fares {
     every i, share in settlement.shares {
-      (share.for_distance + share.for_tolls).units - spare_cents[i]
+      (share.for_distance + share.for_tolls).units + share.for_parking.units - spare_cents[i]
         == shapley.added(fares.map(fare => fare.price), groups.everyone, i).floor_div(order_count)
+          + parking.even_part(trip.parking, trip.families, trip.families[i])
     }
   }
 
-  // So neighbors differ by just their spare cents, and the one that has paid more doesn't pay
-  // alone.
+  // So neighbors differ by just their spare cents, and the one that has paid more doesn't pay more
+  // again.
   claim if succeeds {
     every i, a in trip.families {
       every j, b in trip.families {
@@ -249,11 +281,11 @@ internal fn settle_after(trip: Trip, paid: SpareCents) -> (Settlement, SpareCent
   }
 
   claim if succeeds {
-    every count in spare_cents { count <= 1 }
+    every count in spare_cents { count <= 2 }
   }
 
   claim if succeeds {
-    0 <= settlement.cost.units <= groups.max_members * max_own_costs.units + shapley.max_price
+    0 <= settlement.cost.units <= groups.max_members * max_own_costs.units + max_shared_cents
   }
 
   trip.check()
@@ -281,24 +313,31 @@ internal fn settle_after(trip: Trip, paid: SpareCents) -> (Settlement, SpareCent
 
   prove every member in trip.families.size..groups.max_members { fare_cents[member] == 0 }
   prove fare_cents[..trip.families.size].sum() == whole_run.price
-  shares = List.filled_by(trip.families.size, member => {
-    share(
-      trip,
-      trip.families[member],
-      Money.units(fare_cents[member]),
-      Money.units(toll_cents[member]),
-      Money.units(parking_cents[member]),
-    )
-  })
+  shares = bills(trip, fare_cents[..trip.families.size], toll_cents, parking_cents)
+  cost = whole_cost(trip, whole_run.price)
 
   prove every share in shares { share.total >= 0 }
   proof none_exceeds_the_sum(shares)
-  proof totals_add_up(trip, shares, fare_cents[..trip.families.size])
-  prove shares.sum(share => share.total.units)
-    == whole_run.price + trip.families.sum(family => own_costs(trip, family)).units
+  prove shares.sum(share => share.total.units) == cost.units
+  prove shares.sum(share => share.for_parking.units)
+    == parking.charged(trip.parking, trip.families).units
   proof totals_are_fares_and_own_costs(shares)
   proof items_add_up_to_fares(shares, fare_cents[..trip.families.size])
   prove shares.sum(share => share.for_distance.units + share.for_tolls.units) == whole_run.price
+  prove every member in trip.families.size..groups.max_members { toll_cents[member] == 0 }
+  prove toll_cents[..trip.families.size].sum() == whole_run.tolls
+  prove shares.map(share => share.for_tolls.units) == toll_cents[..trip.families.size]
+  prove shares.sum(share => share.for_tolls.units) == whole_run.tolls
+  prove every i, a in trip.families {
+    every j, b in trip.families {
+      if parking.are_neighbors(a, b) {
+        fare_cents[i] - spare[i] == fare_cents[j] - spare[j]
+          and (paid[i] <= paid[j] or spare[i] <= spare[j])
+          and parking_cents[i] - odd[i] == parking_cents[j] - odd[j]
+      }
+    }
+  }
+
   spec driver = trip.families.find_where(family => family.name == trip.driver) else 0
   prove every j, share in shares {
     share.due_to_driver == if j == driver { 0 } else { share.total }
@@ -318,10 +357,8 @@ internal fn settle_after(trip: Trip, paid: SpareCents) -> (Settlement, SpareCent
     shares.map(share => share.for_tolls.units),
   )
 
-  prove every family in trip.families { 0 <= own_costs(trip, family) <= max_own_costs }
-  proof sum_bounds(trip.families, family => own_costs(trip, family).units, 0, max_own_costs.units)
   prove every share in shares {
-    0 <= share.due_to_driver.units <= max_own_costs.units + shapley.max_price
+    0 <= share.due_to_driver.units <= max_own_costs.units + max_shared_cents
   }
 
   prove shares.size <= groups.max_members
@@ -330,14 +367,12 @@ internal fn settle_after(trip: Trip, paid: SpareCents) -> (Settlement, SpareCent
     driver: trip.driver,
     route: routes.driven(trip),
     distance: whole_run.distance,
-    cost: Money.units(whole_run.price)
-      + parking.charged(trip.parking, trip.families)
-      + trip.families.sum(family => own_costs(trip, family)),
+    cost,
     due_to_driver: total_due(shares),
     shares,
   }
 
-  (settled, List.filled_by(spare.size, i => if i < odd.size { spare[i] + odd[i] } else { 0 }))
+  (settled, with_odd_cents(spare, odd))
 }
 
 // Listing, changing or leaving out a road that no group would drive changes nobody's bill.
@@ -441,10 +476,73 @@ fn divide(prices: Prices, paid: SpareCents) -> (List<Int>, SpareCents) {
   (rounded, spare)
 }
 
+// Returns each family's bill, from its parts of the fare, the tolls and the parking.
+fn bills(trip: Trip, fare_cents: [Int], toll_cents: [Int], parking_cents: [Int]) -> List<Share> {
+  proved require fare_cents.size == trip.families.size, parking_cents.size == trip.families.size
+  proved require toll_cents.size >= trip.families.size
+  proved require every cents in fare_cents { cents.abs() <= shapley.max_price }
+  proved require every cents in toll_cents { cents.abs() <= shapley.max_price }
+  proved require every cents in parking_cents { 0 <= cents <= trip.parking.units }
+  claim never panics
+  claim result.size == trip.families.size
+  claim every i, share in result {
+    share.for_distance.units + share.for_tolls.units == fare_cents[i]
+      and share.for_tolls.units == toll_cents[i]
+      and share.for_parking.units == parking_cents[i]
+      and share.total.units
+        == fare_cents[i] + parking_cents[i] + own_costs(trip, trip.families[i]).units
+  }
+
+  claim every i, share in result { is_bill_of(trip, trip.families[i], share) }
+  claim result.sum(share => share.for_parking.units) == parking_cents.sum()
+  claim result.sum(share => share.total.units)
+    == fare_cents.sum()
+      + parking_cents.sum()
+      + trip.families.sum(family => own_costs(trip, family)).units
+
+  shares = List.filled_by(trip.families.size, member => {
+    share(
+      trip,
+      trip.families[member],
+      Money.units(fare_cents[member]),
+      Money.units(toll_cents[member]),
+      Money.units(parking_cents[member]),
+    )
+  })
+
+  proof totals_add_up(trip, shares, fare_cents, parking_cents)
+  shares
+}
+
+fn whole_cost(trip: Trip, fare_cents: shapley.Price) -> Money {
+  claim never panics
+  claim result.units
+    == fare_cents
+      + parking.charged(trip.parking, trip.families).units
+      + trip.families.sum(family => own_costs(trip, family)).units
+  claim 0 <= result.units <= groups.max_members * max_own_costs.units + max_shared_cents
+
+  prove every family in trip.families { 0 <= own_costs(trip, family) <= max_own_costs }
+  proof sum_bounds(trip.families, family => own_costs(trip, family).units, 0, max_own_costs.units)
+  Money.units(fare_cents)
+    + parking.charged(trip.parking, trip.families)
+    + trip.families.sum(family => own_costs(trip, family))
+}
+
+fn with_odd_cents(spare: SpareCents, odd: [Size]) -> SpareCents {
+  proved require spare.all(count => count <= 1), odd.all(count => count <= 1)
+  claim never panics
+  claim every i, count in result {
+    count == spare[i] + if i < odd.size { odd[i] } else { 0 }
+  }
+
+  List.filled_by(spare.size, i => Size(if i < odd.size { spare[i] + odd[i] } else { spare[i] }))
+}
+
 fn total_due(shares: [Share]) -> Money {
   proved require shares.size <= groups.max_members
   proved require every share in shares {
-    0 <= share.due_to_driver.units <= max_own_costs.units + shapley.max_price
+    0 <= share.due_to_driver.units <= max_own_costs.units + max_shared_cents
   }
 
   claim never panics
@@ -455,6 +553,9 @@ fn total_due(shares: [Share]) -> Money {
 
 // The most riders and the most extras, each at the highest cost.
 const max_own_costs: Money = 1_010_000_000_000_000
+
+// The highest fare and the most parking.
+const max_shared_cents = shapley.max_price + 100_000_000_000
 
 // What a family adds whoever else rides, and so pays in full.
 fn own_costs(trip: Trip, family: Family) -> Money {
@@ -469,7 +570,9 @@ fn rider_costs(trip: Trip, family: Family) -> Money { trip.running_costs.per_rid
 
 fn share(trip: Trip, family: Family, fare: Money, tolls: Money, for_parking: Money) -> Share {
   proved require fare.units.abs() <= shapley.max_price, tolls.units.abs() <= shapley.max_price
+  proved require 0 <= for_parking <= trip.parking
   claim never panics
+  claim is_bill_of(trip, family, result)
 
   total = fare + for_parking + own_costs(trip, family)
   Share {

@@ -227,7 +227,7 @@ fn settle_runs(term: Term) -> List<SettledRun> fails Problem {
 
     invariant every settled in runs { is_paid_in_full(term, settled) }
     invariant every settled in runs { is_measured_as_driven(term, settled.settlement.value) }
-    invariant every count in paid_before(runs, at) { count <= at }
+    invariant every count in paid_before(runs, at) { count <= 2 * at }
     invariant twins_differ_by_spare_cents(term, runs)
 
     paid = runs.last()?.spare_cents_paid else no_spare_cents
@@ -239,14 +239,14 @@ fn settle_runs(term: Term) -> List<SettledRun> fails Problem {
 
 fn settle_run(term: Term, run: Run, roads: [Road], paid: SpareCents) -> SettledRun fails Fault {
   proved require term.has_family(run.driver), roads == term.usable_roads()
-  proved require every count in paid { count < term.runs.size }
+  proved require every count in paid { count < 2 * term.runs.size }
   claim never panics
   claim if succeeds {
     is_settled_as_trip(term, run, paid, result) and is_paid_in_full(term, result)
   }
 
   claim if succeeds {
-    every i, count in paid { count <= result.spare_cents_paid[i] <= count + 1 }
+    every i, count in paid { count <= result.spare_cents_paid[i] <= count + 2 }
   }
 
   claim if succeeds {

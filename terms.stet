@@ -177,6 +177,7 @@ internal fn Term.trip(self, run: Run, roads: [Road]) -> Trip fails Fault {
   claim never panics
   claim if succeeds {
     result.driver == run.driver
+      and result.parking == run.parking
       and result.families.size == @families.size
       and every i, family in @families {
         result.families[i].name == family.name

@@ -9,7 +9,7 @@ pub spec fn comes_first(paid: [Size], i: Int, exact_i: Int, j: Int, exact_j: Int
 }
 
 // A tie goes to the one that has paid fewer spare cents before, and then to the earlier one.
-spec fn wins_tie(paid: [Size], i: Int, j: Int) -> Bool {
+pub spec fn wins_tie(paid: [Size], i: Int, j: Int) -> Bool {
   0 <= i < paid.size
     and 0 <= j < paid.size
     and (paid[i] < paid[j] or (paid[i] == paid[j] and i < j))

@@ -1,18 +1,33 @@
 part of carpool
 
+// Whether a bill's items add up, and it has just this family's riders and extras.
+spec fn is_bill_of(trip: Trip, family: Family, share: Share) -> Bool {
+  share.family == family.name
+    and share.for_riders == trip.running_costs.per_rider * family.riders
+    and share.extras == (if family.riders > 0 { family.extras } else { [] })
+    and share.waived_extras == (if family.riders == 0 { family.extras } else { [] })
+    and share.total.units == ride_cents(share) + share.extras.sum(extra => extra.cost).units
+    and share.due_to_driver == if family.name == trip.driver { 0 } else { share.total }
+}
+
 proof fn none_exceeds_the_sum(shares: [Share]) {
   require every share in shares { share.total >= 0 }
   claim every share in shares { share.total <= shares.sum(each => each.total) }
 }
 
-proof fn totals_add_up(trip: Trip, shares: [Share], fare_cents: [Int]) {
+proof fn totals_add_up(trip: Trip, shares: [Share], fare_cents: [Int], parking_cents: [Int]) {
   require shares.size == trip.families.size, shares.size == fare_cents.size
+  require shares.size == parking_cents.size
   require every i, share in shares {
-    share.total.units == fare_cents[i] + own_costs(trip, trip.families[i]).units
+    share.total.units == fare_cents[i] + parking_cents[i] + own_costs(trip, trip.families[i]).units
+      and share.for_parking.units == parking_cents[i]
   }
 
+  claim shares.sum(share => share.for_parking.units) == parking_cents.sum()
   claim shares.sum(share => share.total.units)
-    == fare_cents.sum() + trip.families.sum(family => own_costs(trip, family)).units
+    == fare_cents.sum()
+      + parking_cents.sum()
+      + trip.families.sum(family => own_costs(trip, family)).units
 }
 
 proof fn totals_are_fares_and_own_costs(shares: [Share]) {
@@ -22,7 +37,7 @@ proof fn totals_are_fares_and_own_costs(shares: [Share]) {
 
   claim shares.sum(share => share.total.units)
     == shares.sum(share => share.for_distance.units + share.for_tolls.units)
-      + shares.sum(share => share.for_riders.units + share.extras.sum(extra => extra.cost).units)
+      + shares.sum(share => cents_beyond_fare(share))
 }
 
 proof fn items_add_up_to_fares(shares: [Share], fare_cents: [Int]) {

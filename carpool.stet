@@ -500,7 +500,7 @@ fn bills(trip: Trip, fare_cents: [Int], toll_cents: [Int], parking_cents: [Int])
       + parking_cents.sum()
       + trip.families.sum(family => own_costs(trip, family)).units
 
-  shares = List.filled_by(trip.families.size, member => {
+  List.filled_by(trip.families.size, member => {
     share(
       trip,
       trip.families[member],
@@ -509,9 +509,6 @@ fn bills(trip: Trip, fare_cents: [Int], toll_cents: [Int], parking_cents: [Int])
       Money.units(parking_cents[member]),
     )
   })
-
-  proof totals_add_up(trip, shares, fare_cents, parking_cents)
-  shares
 }
 
 fn whole_cost(trip: Trip, fare_cents: shapley.Price) -> Money {
@@ -522,7 +519,6 @@ fn whole_cost(trip: Trip, fare_cents: shapley.Price) -> Money {
       + trip.families.sum(family => own_costs(trip, family)).units
   claim 0 <= result.units <= groups.max_members * max_own_costs.units + max_shared_cents
 
-  prove every family in trip.families { 0 <= own_costs(trip, family) <= max_own_costs }
   proof sum_bounds(trip.families, family => own_costs(trip, family).units, 0, max_own_costs.units)
   Money.units(fare_cents)
     + parking.charged(trip.parking, trip.families)

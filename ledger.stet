@@ -6,7 +6,7 @@ import format { Flat }
 import json { Json }
 import ./carpool { Settlement, SpareCents, no_spare_cents, ride_cents }
 import ./src/clearing
-import ./src/runs { distance_along, road_taken, tolls_along }
+import ./src/runs { distance_along, pickups, road_taken, tolls_along }
 import ./terms { Family, Fault, Payment, Problem, Run, Term, max_total }
 import ./trips { Money, Name, Riders, Road, Trip }
 
@@ -271,6 +271,9 @@ fn settle_run(term: Term, run: Run, roads: [Road], paid: SpareCents) -> SettledR
     fail :trip(problem)
   }
 
+  // These two steps make the search for the third much shorter.
+  prove term.can_visit(trip.start) and term.can_visit(trip.school)
+  prove every stop in pickups(trip) { term.can_visit(stop) }
   prove every place in settlement.route { term.can_visit(place) }
   proof same_length_either_way(term, trip, run.home, settlement.route)
   route = if run.home { settlement.route.reversed() } else { settlement.route }

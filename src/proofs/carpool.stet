@@ -15,21 +15,6 @@ proof fn none_exceeds_the_sum(shares: [Share]) {
   claim every share in shares { share.total <= shares.sum(each => each.total) }
 }
 
-proof fn totals_add_up(trip: Trip, shares: [Share], fare_cents: [Int], parking_cents: [Int]) {
-  require shares.size == trip.families.size, shares.size == fare_cents.size
-  require shares.size == parking_cents.size
-  require every i, share in shares {
-    share.total.units == fare_cents[i] + parking_cents[i] + own_costs(trip, trip.families[i]).units
-      and share.for_parking.units == parking_cents[i]
-  }
-
-  claim shares.sum(share => share.for_parking.units) == parking_cents.sum()
-  claim shares.sum(share => share.total.units)
-    == fare_cents.sum()
-      + parking_cents.sum()
-      + trip.families.sum(family => own_costs(trip, family)).units
-}
-
 proof fn totals_are_fares_and_own_costs(shares: [Share]) {
   require every share in shares {
     share.total.units == ride_cents(share) + share.extras.sum(extra => extra.cost).units

@@ -2,6 +2,8 @@
 import ./rounding { wins_tie }
 import ../trips { Cost, Family }
 
+part proofs/parking
+
 // What a family pays before any odd cent, in cents.
 pub spec fn even_part(fee: Cost, families: [Family], family: Family) -> Int {
   in_car = families.count(each => each.riders > 0)
@@ -12,7 +14,9 @@ pub spec fn are_neighbors(a: Family, b: Family) -> Bool {
   a.stop == b.stop and a.riders == b.riders
 }
 
-// Whether the `odd` cents were given in turn, and left no family two cents ahead of a neighbor.
+// Whether the `odd` cents were given in turn, and left no family two cents ahead of a neighbor. A
+// family goes without while a later one pays only if it paid a spare cent, and a neighbor of its
+// that didn't is at least as late in turn as that one.
 pub spec fn keeps_turns(families: [Family], paid: [Size], spare: [Size], odd: [Size]) -> Bool {
   opaque
 
@@ -109,18 +113,4 @@ fn is_passed_over(families: [Family], spare: [Size], odd: [Size], member: Int) -
   }
 
   false
-}
-
-proof fn somebody_is_left(families: [Family], odd: [Size]) {
-  require odd.size == families.size, odd.sum() < families.count(family => family.riders > 0)
-  claim any i, family in families { family.riders > 0 and odd[i] == 0 }
-}
-
-proof fn parts_add_up(families: [Family], even: Int, odd: [Size], parts: [Int]) {
-  require odd.size == families.size, parts.size == families.size
-  require every i, family in families {
-    parts[i] == (if family.riders > 0 { even } else { 0 }) + odd[i]
-  }
-
-  claim parts.sum() == even * families.count(family => family.riders > 0) + odd.sum()
 }

@@ -16,7 +16,7 @@ trip() {
     done
   done
 
-  echo '{"driver":"F1","start":"0","school":"9","return_to":"0",'
+  echo '{"driver":"F1","start":"0","school":"9","return_to":"0","parking":1000000000,'
   echo '"pickup_order":["1","2","3","4","5","6","7","8"],'
   echo '"running_costs":{"per_distance":100000,"per_rider":1000000000},'
   echo "\"roads\":[$roads],\"families\":["
@@ -30,8 +30,8 @@ trip() {
   echo ']}'
 }
 
-# Ten legs at 11 billion are split evenly, and then come the riders and the extras.
-share=$((13750000000 + 10000000000000 + 1000000000000000))
+# Ten legs at 11 billion and the parking are split evenly, and then come the riders and extras.
+share=$((13750000000 + 125000000 + 10000000000000 + 1000000000000000))
 printf '%s.00\n' $share $share $share $share $share $share $share $share \
   $((8 * share)) $((7 * share)) > expected
 trip 1000000 | "$PROGRAM" | grep -v Extra > report

@@ -36,3 +36,8 @@ timeout 5 "$PROGRAM" --term term.json > report
 
 timeout 5 "$PROGRAM" --term --json term.json > result
 [ "$(grep -c '"label"' result)" = 1000 ]
+
+# Parking of 0.07 has the most odd cents to give out, and the families take turns to pay them.
+sed 's/"round_trip"/"parking":0.07,&/g' term.json > parked.json
+timeout 5 "$PROGRAM" --term parked.json > report
+[ "$(grep -c '^  In all  *1133.75  *1133.75$' report)" = 8 ]

@@ -3,8 +3,8 @@
 A library that prices a school run and divides it among up to eight families, with a small command
 that drives it. It prices the run for every group of families, and each family pays its Shapley
 value: the cost that it adds, averaged over every order in which the families could have joined.
-Then it adds each family's own riders and extras, and says what's due to the driver. It can
-also settle a whole term of runs, and say who pays whom.
+Then it adds an even part of any parking and each family's own riders and extras, and says what's due
+to the driver. It can also settle a whole term of runs, and say who pays whom.
 
 ## The command
 
@@ -35,6 +35,7 @@ read, and with 3 if its output was lost.
 | `return_to` | Optional: where the car goes after school, if that drive is shared too. |
 | `pickup_order` | The stops, in order. Each one with riders has to be there, even if it's the start. |
 | `running_costs` | `per_distance`, per mile or kilometer, and optionally a flat `per_rider`. |
+| `parking` | Optional: what the driver paid to park. |
 | `families` | Each one's `name`, `stop`, number of `riders`, and any `extras`, with a `name` and a `cost`. |
 | `roads` | `from`, `to`, `distance` and any `toll`. One serves both ways, unless the way back is listed. |
 
@@ -47,6 +48,11 @@ Since smaller groups skip stops, give a road:
 
 If one is missing, the error names it. A place needs no road to itself. You may list other roads,
 which are checked like the rest, but one that no group would drive changes nobody's bill.
+
+Parking is split evenly among the families with a child in the car, however many each has, and isn't
+charged if nobody rides. Odd cents go one each to the families that are listed first, but a family is
+passed over if that would put it two cents ahead of one with the same stop and riders. A bill shows
+it as "Parking" unless it's 0, and every share in the result has `for_parking`.
 
 ## A term
 
@@ -61,13 +67,15 @@ extras. Then come any `runs`, in order, and any `payments` already made, each wi
 | `driver` | The family that drove and paid. The run starts at its stop, and picks up there first. |
 | `riders` | This run's numbers by family, with 0 for absent. Other families ride as usual. |
 | `extras` | Each one's `family`, `name` and `cost`. |
+| `parking` | What the driver paid to park on this run. |
 | `pickup_order` | Replaces the term's. |
 | `round_trip` | If true, the route goes on from the school to the driver's stop. |
 | `home` | If true, that whole route is driven backwards, and each road is priced in that direction. |
 
 Each run is priced and divided as a single trip is, and needs only the roads that its own groups
 would drive. But a tie for a spare cent goes to the family that has paid the fewest on earlier runs,
-and then to the one that's listed first.
+and then to the one that's listed first. Odd cents for parking go in that order too, and count as
+spare cents on later runs.
 
 The report has a statement for each family, and ends with the fewest transfers that clear every
 balance, or with "Everyone is square."
@@ -145,7 +153,8 @@ These are proved of `carpool.settle`, for every trip. A term's rules come after 
 - The route goes from the start through each stop that has riders, in the pickup order, to the
   school and any `return_to`. It's empty if nobody rides.
 - The distance is that of the roads along the route. The cost is that distance times the rate,
-  rounded once, plus those roads' tolls, the riders and the extras that aren't waived.
+  rounded once, plus those roads' tolls, the riders, the extras that aren't waived and, if anybody
+  rides, the parking.
 - Each group of families is priced in the same way, on the cheapest run that picks up its riders.
   That run keeps to the pickup order, and may pass other stops that have riders. A tie is settled
   as [NOTES.md](NOTES.md) says.
@@ -162,7 +171,13 @@ These are proved of `carpool.settle`, for every trip. A term's rules come after 
   bills add up to those on the route, and if no listed road has a toll, no bill has one. A toll on
   a road that only a smaller group would drive can show as a charge on one bill and a credit on
   another.
-- Families with the same stop and number of riders are at most a cent apart, before their extras.
+- If anybody rides, the parking on the bills adds up to the fee, to the cent. Each family in the car
+  pays the even part, rounded down, and at most one odd cent, so they're within a cent of each other.
+- The odd cents go to those listed first. A family goes without while a later one pays only if it
+  paid a spare cent, and a family with the same stop and riders that didn't is listed at least as
+  late as that one.
+- Families with the same stop and number of riders are at most a cent apart, with their parking and
+  before their extras.
 - A family with nobody in the car pays nothing. Its extras are listed as waived, and nobody else's
   are.
 - The driver is due the trip's cost less their own family's share. Each other family owes its share.
@@ -180,11 +195,11 @@ These are proved of `ledger.settle`. No term makes it panic or overflow, and if 
 
 - Each run is settled as a trip, which keeps the rules above but for who pays a tied cent. That's
   the family that has paid the fewest spare cents on earlier runs, and then the one that's listed
-  first. Toll items break ties in the same order. Which trip a run stands for (its start, order and
-  extras) is only tested.
+  first. Odd cents for parking count among those, and go in the same order, as do tied cents in toll
+  items. Which trip a run stands for (its start, order and extras) is only tested.
 - A run's distance and tolls are those of the term's roads along its route, in the direction driven.
 - Two families with the same stop, and equal riders on every run, are at most a cent apart over the
-  whole term, before extras.
+  whole term, with parking and before extras.
 - A balance is the cost of the runs that the family drove, plus the payments that it sent, less its
   shares and the payments that it received. The balances add up to zero.
 - The transfers leave every family at exactly zero. Each goes from a family that owes to one that's
@@ -197,6 +212,8 @@ These are only tested:
 
 - Which terms are refused, and that a refusal names the right run or payment.
 - That no shorter list of transfers would do, against a separate slow search, and their order.
+- That a trip has the same route and other items with parking as without it. The rules above for
+  those don't mention parking, but no claim compares the two trips.
 - Reading the JSON, and writing it.
 - The report, the statements, and the wording of each refusal.
 - The command's options and exit codes, that it gets through the largest trip and the costliest

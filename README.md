@@ -155,9 +155,9 @@ These are proved of `carpool.settle`, for every trip. A term's rules come after 
 - The distance is that of the roads along the route. The cost is that distance times the rate,
   rounded once, plus those roads' tolls, the riders, the extras that aren't waived and, if anybody
   rides, the parking.
-- Each group of families is priced in the same way, on the cheapest run that picks up its riders.
-  That run keeps to the pickup order, and may pass other stops that have riders. A tie is settled
-  as [NOTES.md](NOTES.md) says.
+- Each group of families is priced for distance and tolls alone, on the cheapest run that picks up
+  its riders. That run keeps to the pickup order, and may pass other stops that have riders. A tie
+  is settled as [NOTES.md](NOTES.md) says.
 - If a trip is settled both with and without a road that no group would drive, the bills are the
   same.
 
@@ -173,9 +173,8 @@ These are proved of `carpool.settle`, for every trip. A term's rules come after 
   another.
 - If anybody rides, the parking on the bills adds up to the fee, to the cent. Each family in the car
   pays the even part, rounded down, and at most one odd cent, so they're within a cent of each other.
-- The odd cents go to those listed first. A family goes without while a later one pays only if it
-  paid a spare cent, and a family with the same stop and riders that didn't is listed at least as
-  late as that one.
+- Those odd cents go to the families that are listed first, with one exception. A family that pays
+  a spare cent on this trip waits its turn behind any with the same stop and riders that don't.
 - Families with the same stop and number of riders are at most a cent apart, with their parking and
   before their extras.
 - A family with nobody in the car pays nothing. Its extras are listed as waived, and nobody else's
@@ -184,19 +183,21 @@ These are proved of `carpool.settle`, for every trip. A term's rules come after 
 - No share is negative, or more than the trip's cost.
 - A bill's items add up to its total, and it has only that family's riders and extras.
 
-The proofs begin at a `Trip` and end at a `Settlement`. They don't cover time or memory. They take a
-Shapley value to be the average over every order of eight members, where those beyond the trip's
-families add nothing. That this equals the textbook formula for the families alone is only tested,
-against a separate slow model that has to give the very same settlement on generated trips.
+The proofs begin at a `Trip` and end at a `Settlement`. They don't cover time or memory. They define
+a Shapley value for eight families, and fill up a smaller trip with families that add no cost. That
+this equals the textbook formula for the real families alone is only tested, against a separate slow
+model that has to give the very same settlement on generated trips.
 
 **A term**
 
 These are proved of `ledger.settle`. No term makes it panic or overflow, and if a term is settled:
 
-- Each run is settled as a trip, which keeps the rules above but for who pays a tied cent. That's
-  the family that has paid the fewest spare cents on earlier runs, and then the one that's listed
-  first. Odd cents for parking count among those, and go in the same order, as do tied cents in toll
-  items. Which trip a run stands for (its start, order and extras) is only tested.
+- Each run is settled as a trip from the driver's stop, with that run's riders and parking, and a
+  run home has that route backwards. It keeps the rules above, but for whose turn it is to pay a
+  cent. That it uses the right running costs, pickup order and extras is only tested.
+- Wherever those rules give a cent to the family that's listed first, a run gives it to the one that
+  has paid the fewest spare cents on earlier runs, and then to the one that's listed first. Odd
+  cents for parking count as spare cents paid, and cents from rounding the toll items don't.
 - A run's distance and tolls are those of the term's roads along its route, in the direction driven.
 - Two families with the same stop, and equal riders on every run, are at most a cent apart over the
   whole term, with parking and before extras.

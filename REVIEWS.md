@@ -59,3 +59,53 @@ Each sentence in README.md was read against its claims, and three were corrected
   which was listed as only tested, is proved.
 - A group's price has just distance and tolls. The words took in riders, extras and parking too.
 - The words could be read to say that cents in toll items count as spare cents paid. They don't.
+
+## 2027-01-07, a second look at the same code
+
+No wrong amount was found. There's one small bug, in a refusal. The bug above is still open.
+
+### What was tried
+
+- All 8,512 sets of eight whole balances from -7 to 7 that add up to zero, each in one shuffled
+  order. They're full of ties, and the transfers were always sorted, and as few as a separate search
+  found.
+- 300 trips with stops along one straight road, whose shares have a known formula. All agreed.
+- 600 random terms. With no parking, each gave the same report and JSON as the build from before
+  parking, apart from `for_parking`. With parking, each statement had just the right runs, no share
+  changed on shuffling the roads or adding a family that never rides, and recording the transfers as
+  payments left everyone square.
+- About 45 ways to write a distance, a rate or riders. Each field of both examples left out, null,
+  empty or of the wrong type. Whether a refusal names the run or payment, for a dozen faults.
+- A byte-order mark, CR LF, UTF-16, links, odd file names and options, a pipe that stalls for 35 s,
+  a term given as a trip and the reverse, and labels that look like a statement's own lines.
+- 1,000 runs with stop names of 2,000 letters (0.7 s), or with 20,000 unused stops (1.1 s).
+- From another project, building a run in code, printing one run's bills, and matching on a refusal.
+
+### Bugs
+
+1. **A term with half an emoji in it is refused with no hint of where.**
+   - Input: examples/term.json with `--term`, and the label `"Tue"` changed to `"Tue \ud83d"`. A
+     JavaScript app writes that if it cuts a label short in the middle of an emoji.
+   - Right answer: a refusal that names the run, as `runs[1].label`. Rule 20 in NOTES.md says that for
+     any fault the refusal says which run or payment has it, and its rules for a term say that a
+     value that's refused as the JSON is read is named by its path.
+   - What it did: it exited with 1, and printed `carpool: "*": has half of a surrogate pair`, with no
+     run, path or line. It does the same for an extra's name or a payment's `to`.
+
+### For the owner to decide
+
+These break no rule, but could cost a parent money.
+
+- **Should paying one transfer leave the others as they were?** Take the runs out of
+  examples/term.json, add Shah and then Cole, and make the payments Ito to Berg 7, Diaz to Berg 2,
+  Diaz to Shah 1 and Cole to Shah 7. Berg is told to pay Ito 7.00 and Diaz 2.00, and Shah to pay Diaz
+  1.00 and Cole 7.00. Record Berg's 2.00, and now Berg pays Cole 7.00 and Shah pays Ito 7.00. Both
+  lists are right, but if Berg follows the old and Shah the new, Ito is paid twice and Cole not at
+  all. The others changed after 11 of 2,018 transfers, on small random balances.
+- **Should a trip pick up at its start first, as a term's run does?** Leave Elm out of the pickup
+  order in examples/monday.json, and it's refused because Elm isn't there. Add it at the end, and the
+  route is Elm > Farm > Oak > Elm > School, for 17.10 instead of 15.10. The car goes back for the
+  driver's own child, and everyone pays for that. A term with that same order doesn't go back.
+- **Should README.md tell callers to use `json.decode_strict`?** With "toll" misspelled "tolls" in
+  examples/monday.json, the command refuses the trip. A caller who reads it with `json.decode` gets
+  14.10 instead of 15.10, with no warning. Only a comment in the command names this.

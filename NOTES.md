@@ -2,12 +2,7 @@
 
 ## Open questions about the spec
 
-1. **May parking set two neighbors two cents apart?** Odd cents for parking go in turn "as spare cents
-   do", which is read as by earlier runs and then by who's listed first. So one family could pay both
-   a spare cent and an odd cent on a run, while another with the same stop and riders pays neither.
-   That would break the spec, and rules 2 and 16, so they're kept, and just then the family is passed
-   over (rule 14). If three such families share a fare of 1.00 and parking of 1.00, they pay 0.67,
-   0.67 and 0.66, and not 0.68, 0.66 and 0.66. A family with no such neighbor can pay both cents.
+None.
 
 ## Rules that must always hold
 
@@ -56,7 +51,7 @@ Of a term:
 
 ## Other rules
 
-The owner has decided these nine:
+The owner has decided these thirteen:
 
 - A group is priced by its cheapest route, which may pass other stops that have riders. Otherwise a
   stop that avoids a toll could get a family paid to ride.
@@ -75,6 +70,12 @@ The owner has decided these nine:
   and so are two encodings of "José".
 - On a `home` run, a tie between two detours goes by the pickup order, and not the order driven. So a
   run home has the same bills as the run there if each road is the same both ways.
+- Parking never sets two neighbors two cents apart (rule 14). If three families with the same stop and
+  riders share a fare of 1.00 and parking of 1.00, they pay 0.67, 0.67 and 0.66. A family with no such
+  neighbor may pay both a spare cent and an odd cent.
+- Transfers are worked out afresh from the balances, so recording one as paid may change the others.
+- A single trip follows its pickup order as typed, even back to its start.
+- How strictly a caller of the library reads its own JSON is the caller's choice.
 
 For a trip, and for each run of a term:
 

@@ -1,3 +1,4 @@
+import json
 import ./src/samples { household, payment, three_runs, toll_village, village, village_term }
 import ./terms { Run, Term }
 import ./trips { Trip }
@@ -71,4 +72,33 @@ test "a name or a label can't add a line to the statements" {
   term.families[3].name = "Shah\nIto pays"
   term.payments[0].from = "Shah\nIto pays"
   expect printed(term).lines().size == line_count
+}
+
+fn example_term() -> Term { village_term(three_runs(), [payment("Diaz", "Ito", 5)]) }
+
+fn saved(term: Term) -> Text { json.encode(ledger.settle(term)) }
+
+fn printed_from(result: Str) -> Text { statements(json.decode_strict<Ledger>(result)) }
+
+test "a saved result has the statements that it had before" {
+  read_back = printed_from(saved(example_term()))
+  expect read_back == printed(example_term())
+  expect read_back.ends_with("\nIto pays Diaz 1.07\nIto pays Berg 2.77\n")
+}
+
+test "a saved result with no runs keeps its payments" {
+  read_back = printed_from(saved(Term { ..example_term(), runs: [] }))
+  expect read_back.contains("  Received 5.00 from Diaz\n  Ito owes 5.00\n")
+  expect read_back.contains("  Sent 5.00 to Ito\n  Diaz is owed 5.00\n")
+}
+
+test "a saved result knows who rode in a run that cost nothing" {
+  var term =
+    village_term([Run { label: "Free", driver: "Ito", riders: Map.of_pairs([("Berg", 0)]) }])
+  term.running_costs.per_distance = 0
+  for edit road in term.roads { road.toll = 0 }
+  read_back = printed_from(saved(term))
+  expect read_back.count("Free") == 2
+  expect read_back.split_text("\n\n").map(part => part.contains("  Free     0.00            0.00"))
+    == [true, true, false, false]
 }

@@ -1,4 +1,5 @@
-// Trips that several modules' tests share.
+// Trips and helpers that several modules' tests share.
+import json
 import ../terms { Payment, Run, Term }
 import ../trips { Cost, Distance, Family, Riders, Road, RunningCosts, Trip }
 
@@ -72,4 +73,23 @@ pub fn three_runs() -> List<Run> {
       extras: [terms.Extra { family: "Berg", name: "Snack", cost: 2 }],
     },
   ]
+}
+
+// Returns the path to every value inside some JSON. A step is a name, or an index from 0.
+pub fn paths_in(node: json.Node) -> List<List<Text>> {
+  var paths = List<List<Text>>()
+  for member in node.as_object() else json.no_members {
+    paths.append(paths_through(member.name, member.value))
+  }
+
+  for at, item in (node.as_list() else json.no_items).list() {
+    paths.append(paths_through("{at}", item))
+  }
+
+  paths
+}
+
+fn paths_through(step: Str, node: json.Node) -> List<List<Text>> {
+  start: List<Text> = [step]
+  [start] + paths_in(node).map(rest => start + rest)
 }

@@ -9,7 +9,7 @@ import ../trips { Money, Name, Trip }
 
 // Takes its families and roads from a generated trip, so some roads differ by direction. The last
 // family is often the first one's twin, with the same stop and the same riders on every run.
-fn generated_term(seed: u64) -> Term {
+pub fn generated_term(seed: u64) -> Term {
   var rng = random.new(seed)
   trip = if rng.below(2) == 0 { generated_trip(seed) } else { trip_with_ties(seed) }
   var term = Term {

@@ -1,0 +1,48 @@
+// Rules that every term's statements keep, tried on generated terms and on damaged results.
+import json { Node, Tree }
+import ../ledger { Ledger }
+import ../report
+import ./samples { paths_in, payment, three_runs, village_term }
+import ./term_model { generated_term }
+
+test "saving a result and reading it back changes nothing in its statements" (seed: u64) {
+  settled = ledger.settle(generated_term(seed))
+  saved = json.encode(settled)
+  expect report.statements(json.decode_strict<Ledger>(saved)) == report.statements(settled)
+  expect report.statements(json.decode<Ledger>(json.pretty(saved))) == report.statements(settled)
+}
+
+fn line_count(saved: Tree) -> Int {
+  report.statements(json.decode<Ledger>(saved.json())).lines().size
+}
+
+test "with any one value removed or replaced, a result is refused or keeps every line" {
+  // A result that has lost a waived extra is the true result of another term, so this has none.
+  var term = village_term(three_runs(), [payment("Diaz", "Ito", 5)])
+  term.runs[2].extras = []
+  saved = json.parse(json.encode(ledger.settle(term))).tree()
+  whole = line_count(saved)
+  replacement: Text? = each(
+    none,
+    "0",
+    "1",
+    "-1",
+    "92233720368547758.07",
+    "-92233720368547758.08",
+    "[]",
+    `"Ito"`,
+    `"Berg"`,
+    `"Kim"`,
+  )
+  for path in paths_in(saved.root()) {
+    var damaged = copy saved
+    if replacement is some(text) {
+      expect damaged.put_at(path.map(step => step[..]), json.parse(text).tree())
+    } else {
+      expect damaged.remove_at(path.map(step => step[..])) is not none
+    }
+
+    left = line_count(damaged) catch _ { continue }
+    expect (path, left) == (path, whole)
+  }
+}

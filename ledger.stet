@@ -10,7 +10,7 @@ import ./src/runs { distance_along, pickups, road_taken, tolls_along }
 import ./terms { Family, Fault, Payment, Problem, Run, Term, max_total }
 import ./trips { Money, Name, Riders, Road, Trip }
 
-part src/proofs/ledger
+part src/mismatches, src/proofs/ledger
 
 pub data Ledger {
   runs: List<SettledRun>,
@@ -37,14 +37,10 @@ pub data Balance {
 
 pub data Transfer { from: Name, to: Name, amount: Money }
 
-// The skipped fields are for the statements and for breaking ties. So `report.statements` needs a
-// ledger from `settle`, and not one that was read back from JSON.
-pub Ledger is Json { skip payments }
-
-pub SettledRun is Json {
-  skip riders
-  skip spare_cents_paid
-}
+// The JSON has to hold all that `report.statements` reads. An older result has no `payments` or
+// `riders`. It can still be read, and `Ledger.check` finds what it lacks.
+pub Ledger is Json
+pub SettledRun is Json { skip spare_cents_paid }
 
 // The spare cents that were paid before the run at a position.
 spec fn paid_before(runs: [SettledRun], at: Int) -> SpareCents {

@@ -4,7 +4,7 @@ pub module
 
 import unicode
 import ./carpool { Settlement, Share }
-import ./ledger { Balance, Ledger }
+import ./ledger { Balance, Ledger, Mismatch }
 import ./trips { Money }
 
 pub fn text(settlement: Settlement) -> Text {
@@ -52,8 +52,10 @@ fn bill(share: Share, driver: Str) -> List<List<Text>> {
 
 fn row(label: Str, amount: Money) -> List<Text> { [label, amount.text()] }
 
-// Returns a statement for each family, and then who pays whom.
-pub fn statements(ledger: Ledger) -> Text {
+// Returns a statement for each family, and then who pays whom. It fails if the ledger's parts don't
+// fit together, as in a saved one that has lost some of them.
+pub fn statements(ledger: Ledger) -> Text fails Mismatch {
+  ledger.check()
   var output = ""
   for member, balance in ledger.balances {
     output.add(runs_table(ledger, member))

@@ -102,3 +102,44 @@ test "a saved result knows who rode in a run that cost nothing" {
   expect read_back.split_text("\n\n").map(part => part.contains("  Free     0.00            0.00"))
     == [true, true, false, false]
 }
+
+// Returns a term's result as it was written before it had payments and riders.
+fn saved_by_older_version(term: Term) -> Text {
+  var tree = json.parse(saved(term)).tree()
+  _ = tree.remove("payments")
+  for at in 0..term.runs.size { _ = tree.remove_at(["runs", "{at}", "riders"]) }
+  tree.json()
+}
+
+test "an older result is refused if it lacks something that its statements need" {
+  expect printed_from(saved_by_older_version(example_term())) fails Mismatch.run(1, "Mon")
+  only_payments = Term { ..example_term(), runs: [] }
+  expect printed_from(saved_by_older_version(only_payments)) fails Mismatch.balance("Ito")
+  expect printed_from(saved_by_older_version(village_term([]))) == printed(village_term([]))
+}
+
+fn printed_after(change: fn(edit Ledger)) -> Text {
+  var settled = ledger.settle(example_term())
+  change(edit settled)
+  printed_from(json.encode(settled))
+}
+
+test "a result whose parts don't fit together is refused, and the error names the part" {
+  expect printed_after(
+    result => result.runs[0].settlement.value.shares.truncate(2)
+  ) fails Mismatch.run(1, "Mon")
+  expect printed_after(result => result.runs[1].riders[0] = 0) fails Mismatch.run(2, "Tue")
+  expect printed_after(
+    result => result.runs[0].settlement.value.shares.swap(0, 1)
+  ) fails Mismatch.run(1, "Mon")
+  expect printed_after(result => result.runs.truncate(2)) fails Mismatch.balance("Ito")
+  expect printed_after(result => result.payments[0].to = "Kim") fails Mismatch.payment(1)
+  expect printed_after(result => result.payments[0].amount = 4) fails Mismatch.balance("Ito")
+  expect printed_after(result => result.transfers[1].from = "Diaz") fails Mismatch.transfer(2)
+  expect printed_after(result => result.transfers[1].to = "Diaz") fails Mismatch.balance("Diaz")
+  expect printed_after(result => result.balances[2].family = "Ito") fails Mismatch.repeated_family(
+    "Ito"
+  )
+  expect "{Mismatch.run(1, "Mon")}"
+    == `run 1, "Mon", doesn't fit the rest of the result, so the term has to be settled again`
+}

@@ -43,6 +43,9 @@ test "with any one value removed or replaced, a result is refused or keeps every
     }
 
     left = line_count(damaged) catch _ { continue }
-    expect (path, left) == (path, whole)
+
+    // A family can ride for 0.00, so giving Berg a rider on Wed makes a sound result.
+    adds_rider = path == ["runs", "2", "riders", "2"] and replacement == "1"
+    expect (path, left) == (path, if adds_rider { whole + 1 } else { whole })
   }
 }

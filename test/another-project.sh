@@ -34,7 +34,7 @@ echo 'the distance from "Elm" to "School" is missing' >> ../expected
 stet run > ../printed
 diff ../expected ../printed
 
-# It can settle a term too.
+# It can settle a term too, save the result, and handle one that has lost its payments.
 cat > src/main.stet <<'END'
 import json
 import school/carpool/ledger
@@ -47,12 +47,19 @@ fn main() {
   settled = ledger.settle(json.decode_strict<Term>(term))
   Console.print(report.statements(settled).trim_end())
   Console.print("{settled.runs[0].settlement.value.cost}")
+  saved = json.decode_strict<ledger.Ledger>(json.encode(settled))
+  Console.print(report.statements(saved).trim_end())
+  _ = report.statements(ledger.Ledger { ..saved, payments: [] }) catch ledger.Mismatch(mismatch) {
+    if mismatch is :balance(family) { Console.print(family) }
+  }
 }
 END
 
 cp "$library/examples/term.json" src/
 "$PROGRAM" --term src/term.json > ../expected
 echo 10.00 >> ../expected
+"$PROGRAM" --term src/term.json >> ../expected
+echo Ito >> ../expected
 stet run > ../printed
 diff ../expected ../printed
 

@@ -249,13 +249,21 @@ test "--term --json gives each run as a trip with a label, the balances and the 
     )
     expect printed.ends_with(
       `"waived_extras":[{"name":"Snack","cost":2.00}],"total":0.00,"due_to_driver":0.00}],`
-        + `"due_to_driver":3.50}],"balances":[`
+        + `"due_to_driver":3.50,"riders":[1,2,0]}],`
+        + `"payments":[{"from":"Diaz","to":"Ito","amount":5.00}],"balances":[`
         + `{"family":"Ito","shares":8.84,"drove":10.00,"sent":0.00,"received":5.00,"balance":-3.84},`
         + `{"family":"Diaz","shares":8.93,"drove":5.00,"sent":5.00,"received":0.00,"balance":1.07},`
         + `{"family":"Berg","shares":9.33,"drove":12.10,"sent":0.00,"received":0.00,"balance":2.77}],`
         + `"transfers":[{"from":"Ito","to":"Diaz","amount":1.07},`
         + `{"from":"Ito","to":"Berg","amount":2.77}]}`
     )
+  })
+}
+
+test "what --term --json prints can be read back for the same statements" with scenarios {
+  with_tool(() => {
+    saved = json.decode_strict<ledger.Ledger>(run_command("--term --json", input: term).stdout)
+    expect report.statements(saved) == run_command("--term", input: term).stdout
   })
 }
 

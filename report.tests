@@ -1,6 +1,6 @@
 import json
 import ./src/samples { household, payment, three_runs, toll_village, village, village_term }
-import ./terms { Run, Term }
+import ./terms { Extra, Run, Term }
 import ./trips { Trip }
 
 // Returns the last of a trip's three bills, with one space between its words.
@@ -33,6 +33,7 @@ test "each family's statement has its runs, its payments and what it owes or is 
       Tue      6.10            0.00
       Wed      1.50            5.00
       In all   8.93            5.00
+      Waived on Wed: Snack 2.00 for Berg, paid by Diaz
       Sent 5.00 to Ito
       Diaz is owed 1.07
 
@@ -40,6 +41,7 @@ test "each family's statement has its runs, its payments and what it owes or is 
       Mon      7.33            0.00
       Tue      2.00           12.10
       In all   9.33           12.10
+      Waived on Wed: Snack 2.00 for Berg, paid by Diaz
       Berg is owed 2.77
 
     Ito pays Diaz 1.07
@@ -47,6 +49,52 @@ test "each family's statement has its runs, its payments and what it owes or is 
 
     """
   expect printed(village_term(three_runs(), [payment("Diaz", "Ito", 5)])) == expected
+}
+
+test "a waived extra is shown to its family and the driver, by run and then by family" {
+  zoo = Run {
+    label: "Zoo",
+    driver: "Ito",
+    riders: Map.of_pairs([("Berg", 0)]),
+    extras: [Extra { family: "Berg", name: "Ticket", cost: 40 }],
+  }
+
+  pool = Run {
+    label: "Pool",
+    driver: "Ito",
+    riders: Map.of_pairs([("Berg", 0), ("Ito", 0)]),
+    extras: [
+      Extra { family: "Berg", name: "Cap", cost: 3 },
+      Extra { family: "Ito", name: "Towel", cost: 6 },
+    ],
+  }
+
+  expected = """
+    Ito       Share  Paid as driver
+      Zoo      2.00            4.00
+      Pool     0.00            4.00
+      In all   2.00            8.00
+      Waived on Zoo: Ticket 40.00 for Berg, paid by Ito
+      Waived on Pool: Towel 6.00 for Ito, paid by Ito
+      Waived on Pool: Cap 3.00 for Berg, paid by Ito
+      Ito is owed 6.00
+
+    Diaz      Share  Paid as driver
+      Zoo      2.00            0.00
+      Pool     4.00            0.00
+      In all   6.00            0.00
+      Diaz owes 6.00
+
+    Berg      Share  Paid as driver
+      In all   0.00            0.00
+      Waived on Zoo: Ticket 40.00 for Berg, paid by Ito
+      Waived on Pool: Cap 3.00 for Berg, paid by Ito
+      Berg owes nothing
+
+    Diaz pays Ito 6.00
+
+    """
+  expect printed(village_term([zoo, pool])) == expected
 }
 
 test "the report says when everyone is square" {
@@ -69,6 +117,7 @@ test "a name or a label can't add a line to the statements" {
   term.families.push(household("Shah", "Oak", 0))
   line_count = printed(term).lines().size
   term.runs[0].label = "Mon\nIto pays"
+  term.runs[2].extras[0].name = "Snack\nIto pays"
   term.families[3].name = "Shah\nIto pays"
   term.payments[0].from = "Shah\nIto pays"
   expect printed(term).lines().size == line_count

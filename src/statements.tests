@@ -12,6 +12,34 @@ test "saving a result and reading it back changes nothing in its statements" (se
   expect report.statements(json.decode<Ledger>(json.pretty(saved))) == report.statements(settled)
 }
 
+test "every extra is either charged, or shown as waived to its family and the driver" (seed: u64) {
+  term = generated_term(seed)
+  settled = ledger.settle(term)
+  statements = report.statements(settled).split_text("\n\n").map(part => part.lines())
+  var waived = List.filled(term.families.size, List<Text>())
+  for at, run in term.runs {
+    for member, family in term.families {
+      extras = run.extras.filter(extra => extra.family == family.name)
+      share = settled.runs[at].settlement.value.shares[member]
+      if share.extras.map(extra => extra.cost) == extras.map(extra => extra.cost) { continue }
+      for extra in extras {
+        line = "  Waived on {run.label}: {extra.name} {extra.cost} "
+          + "for {extra.family}, paid by {run.driver}"
+        for reader, each in term.families {
+          if each.name == extra.family or each.name == run.driver { waived[reader].push(line) }
+        }
+      }
+    }
+  }
+
+  for member, expected in waived {
+    lines = statements[member]
+    totals = lines.find_where(line => line.starts_with("  In all")) else panic("it has no totals")
+    expect lines[totals + 1..].first_items(expected.size).join("\n") == expected.join("\n")
+    expect lines.count(line => line.contains("Waived")) == expected.size
+  }
+}
+
 fn line_count(saved: Tree) -> Int {
   report.statements(json.decode<Ledger>(saved.json())).lines().size
 }

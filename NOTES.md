@@ -48,6 +48,9 @@ Of a term:
 19. The transfers leave every family at exactly zero, and no shorter list would. Nobody both pays and
     receives.
 20. A term with any fault is refused whole, and the refusal says which run or payment has it.
+21. Saving a term's result and reading it back changes nothing in its statements. A result whose parts
+    don't fit together gets an error that the caller can handle, and never a panic or fewer lines.
+22. Every extra in a settled term is either charged, or shown in the statements as waived.
 
 ## Other rules
 

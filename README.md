@@ -84,14 +84,20 @@ balance, or with "Everyone is square."
       Mon      7.33            0.00
       Tue      2.00           12.10
       In all   9.33           12.10
+      Waived on Wed: Snack 2.00 for Berg, paid by Diaz
       Berg is owed 2.77
 
     Ito pays Diaz 1.07
     Ito pays Berg 2.77
 
+An extra is waived if its family has nobody in the car. It gets a line in that family's statement and
+in the driver's, once if they're the same. These lines come before the payments, and go by run, then
+by the families' order, then as listed.
+
 With `--json`, the result has:
 
-- `runs`: each as a single trip's result, plus its `label`.
+- `runs`: each as a single trip's result, plus its `label` and a list of each family's `riders`.
+- `payments`: those that the term lists.
 - `balances`: each `family`, with its `shares`, the cost of the runs that it `drove`, the payments
   that it `sent` and `received`, and its `balance`, which is positive if it's owed.
 - `transfers`: `from`, `to` and `amount`, by payer and then receiver, in the families' order.
@@ -135,6 +141,12 @@ fn main() {
 trips.stet has the input, carpool.stet the result, and report.stet's `text` lays a result out.
 For a term, pass a `terms.Term` to `ledger.settle`, and its result to `report.statements`. A run's
 `Settlement` is `run.settlement.value`.
+
+A term's result can be saved as JSON, and read back as a `ledger.Ledger` for the same statements.
+`report.statements` fails with a `ledger.Mismatch` if the result's runs, payments, balances and
+transfers don't fit together. That includes one saved before results had `riders` and `payments`,
+unless its term had no runs or payments. Settle the term again to replace it.
+
 [NOTES.md](NOTES.md) has the choices that were made where the spec is silent.
 
 ## What's proved, and what's only tested

@@ -59,6 +59,7 @@ pub fn statements(ledger: Ledger) -> Text fails Mismatch {
   var output = ""
   for member, balance in ledger.balances {
     output.add(runs_table(ledger, member))
+    output.add(lines(waived_lines(ledger, balance.family)))
     output.add(lines(payment_lines(ledger, balance.family) + [standing(balance), ""]))
   }
 
@@ -78,6 +79,22 @@ fn runs_table(ledger: Ledger, member: Int) -> Text {
 
   rows.push(["  In all", balance.shares.text(), balance.drove.text()])
   unicode.format_table(rows, [:left, :right, :right])
+}
+
+fn waived_lines(ledger: Ledger, family: Str) -> List<Text> {
+  var listed = List<Text>()
+  for run in ledger.runs {
+    driver = run.settlement.value.driver
+    for share in run.settlement.value.shares {
+      if family != share.family and family != driver { continue }
+      for extra in share.waived_extras {
+        what = "{extra.name} {extra.cost} for {share.family}"
+        listed.push("  Waived on {run.label}: {what}, paid by {driver}")
+      }
+    }
+  }
+
+  listed
 }
 
 fn payment_lines(ledger: Ledger, family: Str) -> List<Text> {

@@ -272,7 +272,17 @@ test "a term that's refused prints only the reason, and the run or payment at fa
   with_tool(() => {
     for (good, bad, message) in [
       (`"Tue"`, `"Mon"`, `run 2, "Mon": an earlier run has the same label`),
-      (`"Tue"`, `" "`, `"runs[1].label": can't be blank`),
+      (`"Tue"`, `" "`, `run 2: "label": can't be blank`),
+      (`"driver": "Berg",`, "", `run 2, "Tue": "driver": is needed`),
+      (
+        `"label": "Tue",`,
+        `"parkng": 1, "label": "Tue",`,
+        `run 2, "Tue": "parkng": line 21: parkng isn't allowed here. Did you mean parking?`,
+      ),
+      (`"Berg": 0`, `"Berg": -1`, `run 3, "Wed": "riders" for "Berg": must be 0 to 10000`),
+      ("4.10", "-1", `run 2, "Tue": "cost" of item 1 in "extras": must be 0 to 1000000000`),
+      (`["Oak", "Elm"]`, `["Oak", ""]`, `run 2, "Tue": item 2 in "pickup_order": can't be blank`),
+      (`"amount": 5.00`, `"amount": -1`, `payment 1: "amount": must be 0 to 1000000000`),
       (`"Berg": 0`, `"Burg": 0`, `run 3, "Wed": "Burg" isn't one of the families`),
       (`"from": "Diaz"`, `"from": "Ito"`, `payment 1: "Ito" is both the payer and the receiver`),
       (`"amount": 5.00`, `"amount": 0`, "payment 1: the amount can't be 0"),
@@ -298,7 +308,7 @@ test "a run's parking is in the statements, or is refused with the run's positio
     expect printed.ends_with("\n\nIto pays Diaz 0.07\nIto pays Berg 4.77\n")
     for (fee, reason) in bad_amounts {
       expect run_command("--term", input: term_with_parking(fee))
-        == refusal("\"runs[1].parking\": {reason}")
+        == refusal("run 2, \"Tue\": \"parking\": {reason}")
     }
   })
 }

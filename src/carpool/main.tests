@@ -41,7 +41,7 @@ const bad_amounts: List<(Text, Text)> = [
   ("1000000000.01", "must be 0 to 1000000000"),
 ]
 
-fn with_tool(scene: fn()) {
+pub fn with_tool(scene: fn()) {
   scenarios.run(main, autostart: false, files: [("monday.json", monday)], scene)
 }
 

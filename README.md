@@ -105,7 +105,9 @@ With `--json`, the result has:
 The whole term is refused for whatever would refuse a trip, a blank or repeated label, an unknown
 family, or a payment that's zero or to oneself. To keep the sums exact, it's also refused if its
 runs' costs and its payments add up to more than 10,000,000,000,000,000. The refusal says which run
-or payment is at fault.
+or payment is at fault, counting from 1:
+
+    carpool: run 2, "Tue": "parking": must be 0 to 1000000000
 
 ## The library
 

@@ -11,6 +11,7 @@ import carpool/ledger
 import carpool/report
 import carpool/terms { Term }
 import carpool/trips { Trip }
+import ./refusals
 
 // Divides the cost of a school run among families. Reads the trip as JSON from FILE or standard
 // input.
@@ -33,7 +34,8 @@ fn main() -> u8 {
 // An unknown field is refused, since a misspelled "toll" would otherwise be a free road.
 fn settle(input: [u8], options: Options) -> Text {
   if options.term {
-    settled = ledger.settle(json.decode_strict<Term>(input))
+    term = json.decode_strict<Term>(input) catch e { fail refusals.of_term(input, e) }
+    settled = ledger.settle(term)
     if options.json { "{json.pretty(json.encode(settled))}\n" } else { report.statements(settled) }
   } else {
     settlement = carpool.settle(json.decode_strict<Trip>(input))

@@ -47,3 +47,42 @@ test "any bad value in a run or payment is refused with its place" with scenario
     }
   })
 }
+
+fn term_refusal(good: Str, bad: Str) -> Text { refusal("--term", term.replace(good, bad)) }
+
+test "a run is named by its label only if it has just one, which is sound" with scenarios {
+  label = each("", `"label": " ",`, `"label": 2,`, `"label": "Tue", "label": "Thu",`)
+  with_tool(() => {
+    expect term_refusal(`"label": "Tue",`, "\"parking\": -1, {label}")
+      == `run 2: "parking": must be 0 to 1000000000`
+  })
+}
+
+test "a bad number of riders names the family, however that's spelled" with scenarios {
+  (written, name) =
+    each((`Jos\u00e9`, "José"), ("St. John [2]", "St. John [2]"), (`O\"Neil`, `O"Neil`))
+  number = each("-1", "1.0", "null", `"1"`)
+  with_tool(() => {
+    for times in [1, 50] {
+      expect term_refusal(`"Berg": 0`, "\"Ito\": 1, \"{written.repeat(times)}\": {number}")
+        .starts_with("run 3, \"Wed\": \"riders\" for \"{name.repeat(times)}\": ")
+    }
+  })
+}
+
+test "a repeated name doesn't move the blame" with scenarios {
+  with_tool(() => {
+    expect term_refusal(`"Berg": 0`, `"Berg": 0, "Berg": 1, "Ito": -1`)
+      == `run 3, "Wed": "riders" for "Berg": appears twice`
+    two_lists = term.replace(`"payments"`, `"runs": [{}, { "label": "Thu" }], "payments"`)
+    expect refusal("--term", two_lists.replace("4.10", "-1")).starts_with(`run 2, "Tue": `)
+  })
+}
+
+test "a fault outside the runs and payments isn't put down to one" with scenarios {
+  with_tool(() => {
+    expect term_refusal(`"riders": 2`, `"riders": -1`) == `"families[1].riders": must be 0 to 10000`
+    expect term_refusal(`"school"`, `"runs[0].label": 1, "school"`).starts_with("line 2: ")
+    expect refusal("--term", "\{") == "must be JSON, but ends too soon"
+  })
+}

@@ -4,6 +4,7 @@ import server/scenarios { run_command }
 import ./main { with_tool }
 import ../samples { paths_in }
 
+const monday: Str = embed "../../examples/monday.json"
 const term: Str = embed "../../examples/term.json"
 
 fn refusal(options: Str, input: Str) -> Text {
@@ -84,5 +85,19 @@ test "a fault outside the runs and payments isn't put down to one" with scenario
     expect term_refusal(`"riders": 2`, `"riders": -1`) == `"families[1].riders": must be 0 to 10000`
     expect term_refusal(`"school"`, `"runs[0].label": 1, "school"`).starts_with("line 2: ")
     expect refusal("--term", "\{") == "must be JSON, but ends too soon"
+  })
+}
+
+test "half an emoji is refused with its place, and a whole one is settled" with scenarios {
+  half = "has half of a surrogate pair"
+  with_tool(() => {
+    expect term_refusal("Tue", `Tue \ud83d`) == "run 2: \"label\": line 21: {half}"
+    expect term_refusal("Lunch", `Lunch\ud83d`)
+      == "run 2, \"Tue\": \"name\" of item 1 in \"extras\": line 24: {half}"
+    expect term_refusal(`"to": "Ito"`, `"to": "Ito\ud83d"`) == "payment 1: \"to\": line 33: {half}"
+    expect refusal("", monday.replace("Diaz", `Diaz\ud83d`))
+      == "\"families[1].name\": line 9: {half}"
+    expect run_command("--term", input: term.replace("Tue", `Tue \ud83d\ude00`)).stdout
+      .contains("  Tue 😀  ")
   })
 }

@@ -101,3 +101,26 @@ test "half an emoji is refused with its place, and a whole one is settled" with 
       .contains("  Tue 😀  ")
   })
 }
+
+test "half an emoji in any text or any field's name is refused with its place" with scenarios {
+  (options, source) = each(("--term", term), ("", monday))
+  half = each(`\ud83d`, `\ude00`)
+  doc = json.parse(source)
+  with_tool(() => {
+    for path in [List<Text>()] + paths_in(doc.root()) {
+      var tree = doc.tree()
+      value = tree.edit_at(path.map(step => step[..]), found => found.json())
+        else panic("the path came from this tree")
+      if not value.starts_with(`"`) and not value.starts_with(`{"`) { continue }
+
+      // The first quote opens either the text, or the name of the object's first field.
+      (before, after) = value.cut('"')
+      input = with_value(source, path, "{before}\"{half}{after else panic("it has a quote")}")
+      line = input.lines().find_where(text => text.contains(half)) else panic("it was put in")
+      message = refusal(options, input)
+      expect message.ends_with("line {line + 1}: has half of a surrogate pair")
+      expect not message.contains("*")
+      if is_in_run_or_payment(path) { expect_place(message, path) }
+    }
+  })
+}

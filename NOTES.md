@@ -94,6 +94,7 @@ For a trip, and for each run of a term:
 - Names have to match exactly, and can't be blank.
 - A trip is refused if it repeats a family, a stop or a road in one direction, if a road names an
   unknown place or goes from a place to itself at a cost, or if the JSON has an unknown field.
+- The command refuses half an emoji, such as a lone `\ud83d`, and says where it is, with its line.
 - No number may be negative. Money has up to 2 decimal places, a distance 3 and a rate 4, and more
   are refused and not rounded.
 - To keep the arithmetic exact, an amount is at most a billion, a distance or a rate at most 100,000,

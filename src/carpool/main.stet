@@ -38,7 +38,8 @@ fn settle(input: [u8], options: Options) -> Text {
     settled = ledger.settle(term)
     if options.json { "{json.pretty(json.encode(settled))}\n" } else { report.statements(settled) }
   } else {
-    settlement = carpool.settle(json.decode_strict<Trip>(input))
+    trip = json.decode_strict<Trip>(input) catch e { fail refusals.by_path(input, e) }
+    settlement = carpool.settle(trip)
     if options.json { "{json.pretty(json.encode(settlement))}\n" } else { report.text(settlement) }
   }
 }

@@ -11,8 +11,30 @@ pub Refusal is Shown {
 }
 
 pub fn of_term(input: [u8], error: json.Error) -> Refusal {
-  place = place_in_run_or_payment(input, error.path) else return Refusal { message: "{error}" }
-  Refusal { message: "{place}: {error.reason.unquoted()}" }
+  place = place_in_run_or_payment(input, error.path) else return by_path(input, error)
+  Refusal { message: "{place}: {reason(input, error)}" }
+}
+
+// For a trip, or for the parts that a term's runs have in common.
+pub fn by_path(input: [u8], error: json.Error) -> Refusal {
+  if not is_half_emoji(error) { return Refusal { message: "{error}" } }
+  if error.path.is_empty() { return Refusal { message: reason(input, error) } }
+  Refusal { message: "\"{error.path}\": {reason(input, error)}" }
+}
+
+// Half an emoji gets a line number, since it may be in a field's name, which the path leaves out.
+fn reason(input: [u8], error: json.Error) -> Text {
+  if is_half_emoji(error) and error.offset is some(offset) {
+    line = 1 + input[..offset].count(byte => byte == '\n')
+    return "line {line}: {error.reason.unquoted()}"
+  }
+
+  error.reason.unquoted()
+}
+
+// Only its wording tells this error from the others, since it has no `json.Cause` of its own.
+fn is_half_emoji(error: json.Error) -> Bool {
+  error.reason.unquoted() == "has half of a surrogate pair"
 }
 
 // It begins as the text of a `terms.Problem` does, and goes on to name the field.

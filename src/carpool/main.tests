@@ -161,6 +161,27 @@ test "an invisible direction mark in a name doesn't show in the report" with sce
   })
 }
 
+test "a name or label with only direction marks and spaces is blank" with scenarios {
+  blank = each(`\u200e`, ` \u200f `, `\u061c\u200b`)
+  with_tool(() => {
+    expect run_command("--term", input: term.replace("Berg", blank))
+      == refusal(`"families[2].name": can't be blank`)
+    expect run_command("--term", input: term.replace("Tue", blank))
+      == refusal(`run 2: "label": can't be blank`)
+    expect run_command("", input: monday.replace("School", blank))
+      == refusal(`"school": can't be blank`)
+  })
+}
+
+test "a name with more than a direction mark is kept as given" with scenarios {
+  marked = term.replace("Berg", `Berg\u200e`)
+  with_tool(() => {
+    expect run_command("--term", input: marked).stdout.ends_with("\nIto pays Berg 2.77\n")
+    result = json.decode<ledger.Ledger>(run_command("--term --json", input: marked).stdout)
+    expect result.balances[2].family == "Berg\u{200e}"
+  })
+}
+
 test "a trip that's refused prints only the reason" with scenarios {
   with_tool(() => {
     expect run_command("", input: "\{") == refusal("must be JSON, but ends too soon")

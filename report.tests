@@ -1,7 +1,7 @@
 import json
 import ./src/samples { household, payment, three_runs, toll_village, village, village_term }
 import ./terms { Extra, Run, Term }
-import ./trips { Trip }
+import ./trips { Name, Trip }
 
 // Returns the last of a trip's three bills, with one space between its words.
 fn last_bill(trip: Trip) -> Text {
@@ -191,4 +191,17 @@ test "a result whose parts don't fit together is refused, and the error names th
   )
   expect "{Mismatch.run(1, "Mon")}"
     == `run 1, "Mon", doesn't fit the rest of the result, so the term has to be settled again`
+}
+
+test "no character makes a name that prints as nothing, or spoils one that has more in it" {
+  var invisible = List<Text>()
+  for code in 0..=0x10ffff {
+    char = Char.of(u32(code)) else continue
+    expect Name.of("{char}Berg") is not none
+    if Name.of(" {char}\u{200b}{char}") is some(name) and lines([name]).is_blank() {
+      invisible.push(code.hex(4))
+    }
+  }
+
+  expect invisible == []
 }

@@ -91,7 +91,8 @@ For a trip, and for each run of a term:
   the one that skips the last stop at which they differ. Prices are compared in whole cents. This
   only changes how much of a bill is called tolls.
 - Families with no riders count toward the limit of eight, but their stops need no roads.
-- Names have to match exactly, and can't be blank.
+- Names have to match exactly, and can't be blank. A name or label is blank if it would be without the
+  direction marks U+200E, U+200F and U+061C. One that has more in it is kept as given.
 - A trip is refused if it repeats a family, a stop or a road in one direction, if a road names an
   unknown place or goes from a place to itself at a cost, or if the JSON has an unknown field.
 - The command refuses half an emoji, such as a lone `\ud83d`, and says where it is, with its line.

@@ -19,7 +19,12 @@ pub type Rate = Decimal(4) where 0 <= it <= 100_000
 pub type Riders = Int where 0 <= it <= 10_000
 
 // The name of a family, a place or an extra. Names have to match exactly.
-pub type Name = Text where not it.is_blank(), "can't be blank"
+pub type Name = Text where not is_blank(it), "can't be blank"
+
+// Direction marks count as blank too, since the report leaves them out.
+fn is_blank(name: Str) -> Bool {
+  name.chars.all(char => char is '\u{200e}' | '\u{200f}' | '\u{61c}' or "{char}".is_blank())
+}
 
 pub data Trip {
   driver: Name,  // The family that drove and paid for everything. It needn't have riders.

@@ -219,6 +219,13 @@ These are proved of `ledger.settle`. No term makes it panic or overflow, and if 
   shares and the payments that it received. The balances add up to zero.
 - The transfers leave every family at exactly zero. Each goes from a family that owes to one that's
   owed, so nobody both pays and receives.
+- Its result's parts fit together, so `report.statements` doesn't refuse it.
+
+No result makes `report.statements` panic, wherever it came from. It gives statements just when the
+parts fit together. That means, among other things, that each run has a share and a number of riders
+for every family, the runs and payments account for every balance, and the transfers clear them all.
+It can't tell if someone has edited a saved result so that it still fits, as by deleting a waived
+extra or a run that cost nothing.
 
 The ranges of numbers, the limit of eight families and the rule against blank names are checked at
 run time, as a trip is read or built. JSON that breaks one is refused, and code that does so panics.
@@ -229,7 +236,8 @@ These are only tested:
 - That no shorter list of transfers would do, against a separate slow search, and their order.
 - That a trip has the same route and other items with parking as without it. The rules above for
   those don't mention parking, but no claim compares the two trips.
-- Reading the JSON, and writing it.
+- Reading the JSON and writing it, and that a saved result gives the same statements.
+- That every extra in a term is either charged, or shown in the statements as waived.
 - The report, the statements, and the wording of each refusal.
 - The command's options and exit codes, that it gets through the largest trip and the costliest
   term, and that 1,000 runs of eight families take under five seconds.

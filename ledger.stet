@@ -186,6 +186,9 @@ pub fn settle(term: Term) -> Ledger fails Problem {
     }
   }
 
+  // Its parts fit together, so `report.statements` won't refuse it.
+  claim if succeeds { result.fits_together() }
+
   term.check()
   runs = settle_runs(term)
   check_total(term, runs)
@@ -204,7 +207,7 @@ fn settle_runs(term: Term) -> List<SettledRun> fails Problem {
   }
 
   claim if succeeds {
-    every run in result { is_paid_in_full(term, run) }
+    every run in result { is_paid_in_full(term, run) and lists_each_family(term, run) }
   }
 
   claim if succeeds {
@@ -222,6 +225,7 @@ fn settle_runs(term: Term) -> List<SettledRun> fails Problem {
     }
 
     invariant every settled in runs { is_paid_in_full(term, settled) }
+    invariant every settled in runs { lists_each_family(term, settled) }
     invariant every settled in runs { is_measured_as_driven(term, settled.settlement.value) }
     invariant every count in paid_before(runs, at) { count <= 2 * at }
     invariant twins_differ_by_spare_cents(term, runs)
@@ -260,6 +264,7 @@ fn settle_run(term: Term, run: Run, roads: [Road], paid: SpareCents) -> SettledR
   }
 
   claim if succeeds { is_measured_as_driven(term, result.settlement.value) }
+  claim if succeeds { lists_each_family(term, result) }
 
   trip = term.trip(run, roads)
   (settlement, spare_cents) = carpool.settle_after(trip, paid) catch problem {

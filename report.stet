@@ -55,6 +55,9 @@ fn row(label: Str, amount: Money) -> List<Text> { [label, amount.text()] }
 // Returns a statement for each family, and then who pays whom. It fails if the ledger's parts don't
 // fit together, as in a saved one that has lost some of them.
 pub fn statements(ledger: Ledger) -> Text fails Mismatch {
+  claim never panics
+  claim succeeds == ledger.fits_together()
+
   ledger.check()
   var output = ""
   for member, balance in ledger.balances {

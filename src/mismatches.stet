@@ -25,7 +25,39 @@ pub Mismatch is Shown {
   }
 }
 
+// Whether the runs and payments account for every balance, and the transfers clear them all. Then
+// nothing that moved any money has been lost.
+internal spec fn Ledger.fits_together(self) -> Bool {
+  @balances.all_distinct(each => each.family)
+    and @runs.all(run => is_run_among(@balances, run))
+    and @payments.all(made => is_listed(@balances, made.from) and is_listed(@balances, made.to))
+    and @transfers.all(transfer => repays(@balances, transfer))
+    and every member, each in @balances {
+      is_balance_of(member, @runs, @payments, each)
+        and -max_total <= each.balance <= max_total
+        and gain(@transfers, each.family) == each.balance.units
+    }
+}
+
+spec fn is_run_among(balances: [Balance], run: SettledRun) -> Bool {
+  settlement = run.settlement.value
+  is_listed(balances, settlement.driver)
+    and settlement.shares.size == balances.size
+    and run.riders.size == balances.size
+    and settlement.shares.sum(share => share.total.units) == settlement.cost.units
+    and every member, share in settlement.shares {
+      share.family == balances[member].family and (run.riders[member] > 0 or share.total == 0)
+    }
+}
+
+spec fn is_listed(balances: [Balance], family: Name) -> Bool {
+  balances.any(each => each.family == family)
+}
+
 internal fn Ledger.check(self) fails Mismatch {
+  claim never panics
+  claim succeeds == @fits_together()
+
   if trips.first_repeat(@balances.map(each => each.family)) is some(name) {
     fail :repeated_family(name)
   }
@@ -50,6 +82,9 @@ internal fn Ledger.check(self) fails Mismatch {
 }
 
 fn run_fits(run: SettledRun, balances: [Balance]) -> Bool {
+  claim never panics
+  claim result == is_run_among(balances, run)
+
   settlement = run.settlement.value
   if settlement.shares.size != balances.size or run.riders.size != balances.size { return false }
   for member, share in settlement.shares {
@@ -75,6 +110,11 @@ fn transfer_fits(transfer: Transfer, balances: [Balance]) -> Bool {
 }
 
 fn totals_fit(each: Balance, member: Int, runs: [SettledRun], payments: [Payment]) -> Bool {
+  proved require every run in runs { 0 <= member < run.settlement.value.shares.size }
+  claim never panics
+  claim result
+    == (is_balance_of(member, runs, payments, each) and -max_total <= each.balance <= max_total)
+
   shares = runs.sum(run => cents(run.settlement.value.shares[member].total))
   drove = runs.sum(run => cents(run.paid_by(each.family)))
   sent = payments.sum(made => if made.from == each.family { cents(made.amount) } else { 0 })
@@ -88,6 +128,9 @@ fn totals_fit(each: Balance, member: Int, runs: [SettledRun], payments: [Payment
 }
 
 fn is_cleared(each: Balance, transfers: [Transfer]) -> Bool {
+  claim never panics
+  claim result == (gain(transfers, each.family) == each.balance.units)
+
   cents(each.balance) == transfers.sum(
     transfer => (if transfer.to == each.family { cents(transfer.amount) } else { 0 })
       - if transfer.from == each.family { cents(transfer.amount) } else { 0 }

@@ -10,6 +10,16 @@ spec fn is_paid_in_full(term: Term, run: SettledRun) -> Bool {
     and every share in settlement.shares { 0 <= share.total <= settlement.cost }
 }
 
+// Whether the run has each family's riders and bill, and charges nobody who was absent.
+spec fn lists_each_family(term: Term, run: SettledRun) -> Bool {
+  shares = run.settlement.value.shares
+  shares.size == term.families.size
+    and run.riders.size == shares.size
+    and every i, share in shares {
+      share.family == term.families[i].name and (run.riders[i] > 0 or share.total == 0)
+    }
+}
+
 spec fn is_within_limit(runs: [SettledRun], payments: [Payment]) -> Bool {
   runs.sum(run => run.settlement.value.cost.units) + payments.sum(made => made.amount.units)
     <= max_total.units

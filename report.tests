@@ -205,3 +205,12 @@ test "no character makes a name that prints as nothing, or spoils one that has m
 
   expect invisible == []
 }
+
+test "the costliest term can be saved and read back" {
+  var term = village_term(List.filled_by(1000, i => Run { label: "{i}", driver: "Ito" }))
+  term.running_costs = trips.RunningCosts { per_distance: 0, per_rider: 1_000_000_000 }
+  term.families = [household("Ito", "Elm", 0), household("Diaz", "Elm", 10_000)]
+  for edit road in term.roads { road.toll = 0 }
+  read_back = printed_from(saved(term))
+  expect read_back == printed(term) and read_back.ends_with("Diaz pays Ito 10000000000000000.00\n")
+}

@@ -23,6 +23,10 @@ term() {
 term '' | "$PROGRAM" --term > report
 [ "$(tail -n 1 report)" = 'Diaz pays Ito 10000000000000000.00' ]
 
+# With Diaz absent, each of those extras is waived, and has a line in both statements.
+term '' | sed 's/"riders":10000/"riders":0/' | "$PROGRAM" --term > report
+[ "$(grep -c '^  Waived on 900: x 1000000000.00 for Diaz, paid by Ito$' report)" = 2000000 ]
+
 code=0
 term '{"from":"Diaz","to":"Ito","amount":0.01}' | "$PROGRAM" --term > out 2> err || code=$?
 [ "$code" = 1 ]

@@ -11,7 +11,7 @@ pub Refusal is Shown {
 }
 
 pub fn of_term(input: [u8], error: json.Error) -> Refusal {
-  place = place_in_run_or_payment(input, error.path) else return by_path(input, error)
+  place = place_in_run_or_payment(input, error) else return by_path(input, error)
   Refusal { message: "{place}: {reason(input, error)}" }
 }
 
@@ -38,19 +38,27 @@ fn is_half_emoji(error: json.Error) -> Bool {
 }
 
 // It begins as the text of a `terms.Problem` does, and goes on to name the field.
-fn place_in_run_or_payment(input: [u8], path: Str) -> Text? {
+fn place_in_run_or_payment(input: [u8], error: json.Error) -> Text? {
+  steps = steps_to(error)
+  first = try steps.first()
+  index = try first.index
   options = json.Options { allow_duplicates: true, keep_deeper_raw: true }
   term = json.parse_with(input, options) catch _ { return none }
-  if is_own_field(term.root(), path) { return none }
-  item = try first_item(term.root(), path)
-  part = match item.list {
-    "runs" if sound_label(item.value) is some(label) => "run {item.index + 1}, \"{label}\""
-    "runs" => "run {item.index + 1}"
-    "payments" => "payment {item.index + 1}"
+  item = (try values_named(term.root(), first.name).first()).item(index)
+  part = match first.name {
+    "runs" if sound_label(item) is some(label) => "run {index + 1}, \"{label}\""
+    "runs" => "run {index + 1}"
+    "payments" => "payment {index + 1}"
     else => return none
   }
 
-  if item.rest.is_empty() { part } else { "{part}: {field(item.value, item.rest)}" }
+  if steps.size == 1 { return part }
+  if steps.size == 3 and steps[1].name == "riders" and family_at_fault(item) is some(family) {
+    return "{part}: \"riders\" for \"{family}\""
+  }
+
+  field = steps[1..].map(step => step.words()).reversed().join(" of ")
+  "{part}: {field}"
 }
 
 fn sound_label(run: Node) -> Name? {
@@ -58,20 +66,6 @@ fn sound_label(run: Node) -> Name? {
   if json.has_lone_surrogate(label.json()) { return none }
   Name.of(try label.as_text())
 }
-
-fn field(parent: Node, path: Str) -> Text {
-  if is_own_field(parent, path) { return "\"{path}\"" }
-  if path.starts_with("riders.") and family_at_fault(parent) is some(family) {
-    return "\"riders\" for \"{family}\""
-  }
-
-  item = first_item(parent, path) else return "\"{path}\""
-  place = "item {item.index + 1} in \"{item.list}\""
-  if item.rest.is_empty() { place } else { "\"{item.rest}\" of {place}" }
-}
-
-// An unknown field may have a name that only looks like a longer path.
-fn is_own_field(parent: Node, path: Str) -> Bool { parent.get(path) is not none }
 
 // The error's path has this name too, but with its escapes left in, and cut short if it's long.
 fn family_at_fault(run: Node) -> Text? {
@@ -85,20 +79,34 @@ fn family_at_fault(run: Node) -> Text? {
   none
 }
 
-// The item of a list that a path begins with, and the rest of that path.
-type Item { list: Str, index: Int, value: Node, rest: Str }
-
-// Follows the first step of a path such as `runs[1].extras[0].cost`.
-fn first_item(parent: Node, path: Str) -> Item? {
-  (step, rest) = path.cut('.')
-  (list, bracketed) = step.cut('[')
-  index = try (try bracketed).trim_suffix("]").to_int()
-  items = try values_named(parent, list).first()
-  Item { list, index, value: items.item(index), rest: rest else "" }
-}
-
 // A name may be repeated. The reader stops at the repeat, so any other fault is in the first value.
 fn values_named(parent: Node, name: Str) -> List<Node> {
   members = parent.as_object() else return []
   members.filter(member => member.name == name).map(member => member.value)
+}
+
+// One step of a path, such as `parking` or `runs[1]`.
+type Step { name: Text, index: Int? }
+
+fn Step.words(self) -> Text {
+  if @index is some(index) { "item {index + 1} in \"{@name}\"" } else { "\"{@name}\"" }
+}
+
+// A path may end with a family's or an unknown field's name, which can have dots and brackets of
+// its own. The logged path stops before that name, as in `runs[2].riders.*, line 29`.
+fn steps_to(error: json.Error) -> List<Step> {
+  fields = if is_half_emoji(error) {
+    error.path[..]
+  } else {
+    error.logged_path().cut(',').0.trim_suffix(".*")
+  }
+
+  if fields.is_empty() { return [] }
+  var steps = fields.split('.').map(field => {
+    (name, bracketed) = field.trim_suffix("]").cut('[')
+    Step { name, index: bracketed?.to_int() }
+  })
+
+  if error.path.strip_prefix("{fields}.") is some(name) { steps.push(Step { name, index: none }) }
+  steps
 }

@@ -83,7 +83,6 @@ test "a repeated name doesn't move the blame" with scenarios {
 test "a fault outside the runs and payments isn't put down to one" with scenarios {
   with_tool(() => {
     expect term_refusal(`"riders": 2`, `"riders": -1`) == `"families[1].riders": must be 0 to 10000`
-    expect term_refusal(`"school"`, `"runs[0].label": 1, "school"`).starts_with("line 2: ")
     expect refusal("--term", "\{") == "must be JSON, but ends too soon"
   })
 }
@@ -122,5 +121,18 @@ test "half an emoji in any text or any field's name is refused with its place" w
       expect not message.contains("*")
       if is_in_run_or_payment(path) { expect_place(message, path) }
     }
+  })
+}
+
+test "an unknown field whose name looks like a path isn't taken for one" with scenarios {
+  index = each("0", "-1", "9223372036854775807")
+  last = each("name", `n\u0061me`)
+  with_tool(() => {
+    expect term_refusal(`"school"`, "\"runs[{index}].{last}\": 1, \"school\"")
+      .starts_with("line 2: ")
+    name = "\"extras[{index}].{last}\""
+    expect term_refusal(`"Tue"`, "\"Tue\", {name}: 1").starts_with("run 2, \"Tue\": {name}: ")
+    expect term_refusal(`"Lunch"`, "\"Lunch\", {name}: 1")
+      .starts_with("run 2, \"Tue\": {name} of item 1 in \"extras\": ")
   })
 }

@@ -117,9 +117,9 @@ For a term:
   on each run.
 - To keep the sums exact, the runs' costs and the payments add up to at most 10,000,000,000,000,000,
   which is more than the largest trip costs.
-- A refusal counts runs and payments from 1, and so it does a run's extras and stops. A label isn't
-  sound, and is left out, if it's missing, given twice or refused itself. One that an earlier run has
-  is still shown.
+- The command's refusals count runs, payments, and a run's extras and stops from 1. They leave out a
+  label that's missing, given twice in its run or can't be read. A caller who reads its own JSON gets
+  the reader's own errors.
 - Any other value that's refused as the JSON is read is named by its path, which counts from 0, as in
   `roads[0].toll`. Input that isn't JSON in UTF-8 is refused as a whole, and names no run.
 - A statement has a line for a run that the family rode in or drove, even if it cost nothing.

@@ -197,6 +197,7 @@ internal fn first_repeat(names: [Name]) -> Name? {
       seen.has(other) == any i in 0..at { names[i] == other }
     }
 
+    // No name so far was a repeat.
     invariant names[..at].all_distinct(each => each)
 
     if not seen.add(name) { return name }

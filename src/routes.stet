@@ -117,8 +117,9 @@ fn direct_fares(trip: Trip, stops: [Name]) -> List<Fare> fails Problem {
   roads = roads_by_ends(trip)
   var fares = List<Fare>()
   for set in 0..groups.count {
-    // Each run so far had its roads, and was priced along them.
     invariant fares.size == set
+
+    // Each run so far had its roads, and was priced along them.
     invariant every done in 0..set {
       is_fare_along(trip, runs.places_on(trip, StopSet(done)), fares[done])
     }

@@ -39,6 +39,10 @@ read, and with 3 if its output was lost.
 | `families` | Each one's `name`, `stop`, number of `riders`, and any `extras`, with a `name` and a `cost`. |
 | `roads` | `from`, `to`, `distance` and any `toll`. One serves both ways, unless the way back is listed. |
 
+**If the start has riders, list it first in the pickup order.** A single trip follows that order as
+it's typed, so otherwise the car drives back for them, and everyone pays for that. With the order
+Farm, Oak, Elm, the example costs 17.10 and not 15.10.
+
 Since smaller groups skip stops, give a road:
 
 - from the start to each stop that has riders,
@@ -89,6 +93,10 @@ balance, or with "Everyone is square."
 
     Ito pays Diaz 1.07
     Ito pays Berg 2.77
+
+**All families should use the newest list of transfers.** The list is worked out afresh from the
+balances, so recording one transfer as a payment may change the others. If one family follows an old
+list and another the new one, somebody may be paid twice and somebody else not at all.
 
 An extra is waived if its family has nobody in the car. It gets a line in that family's statement and
 in the driver's, once if they're the same. These lines come before the payments, and go by run, then
@@ -143,6 +151,9 @@ fn main() {
 trips.stet has the input, carpool.stet the result, and report.stet's `text` lays a result out.
 For a term, pass a `terms.Term` to `ledger.settle`, and its result to `report.statements`. A run's
 `Settlement` is `run.settlement.value`.
+
+**Read JSON with `json.decode_strict`,** as the command does, which refuses an unknown field. Plain
+`json.decode` skips one, so a toll that's misspelled as `"tolls"` is silently lost.
 
 A term's result can be saved as JSON, and read back as a `ledger.Ledger` for the same statements.
 `report.statements` fails with a `ledger.Mismatch` if the result's runs, payments, balances and

@@ -1,4 +1,4 @@
-import ./src/samples { family, road, toll_village, village }
+import ./src/samples { family, road, three_neighbors, toll_village, village }
 
 fn totals(trip: Trip) -> List<Money> { settle(trip).shares.map(share => share.total) }
 
@@ -61,17 +61,13 @@ test "a run with no riders costs nothing" {
 }
 
 test "neighbors stay within a cent when both distance and tolls need rounding" {
-  var trip = village()
-  trip.families = [family("Ito", "Elm"), family("Diaz", "Elm"), family("Berg", "Elm")]
-  trip.roads = [road("Elm", "School", 2, 1)]
+  trip = three_neighbors(toll: 1)
   expect totals(trip) == [0.67, 0.67, 0.66]
   expect settle(trip).shares.map(share => share.for_tolls) == [0.34, 0.33, 0.33]
 }
 
 test "earlier spare cents decide a tie, for the toll items too, and only a fare's are counted" {
-  var trip = village()
-  trip.families = [family("Ito", "Elm"), family("Diaz", "Elm"), family("Berg", "Elm")]
-  trip.roads = [road("Elm", "School", 2, 1)]
+  trip = three_neighbors(toll: 1)
   (settlement, spare_cents) = settle_after(trip, [2, 1, 0, 0, 0, 0, 0, 0])
   expect settlement.shares.map(share => share.total) == [0.66, 0.67, 0.67]
   expect settlement.shares.map(share => share.for_tolls) == [0.33, 0.33, 0.34]
@@ -157,9 +153,7 @@ test "parking isn't charged if nobody rides" {
 }
 
 test "neighbors stay within a cent when both the fare and the parking need rounding" {
-  var trip = Trip { ..village(), parking: 1 }
-  trip.families = [family("Ito", "Elm"), family("Diaz", "Elm"), family("Berg", "Elm")]
-  trip.roads = [road("Elm", "School", 2)]
+  trip = Trip { ..three_neighbors(), parking: 1 }
   expect parking_items(trip) == [0.33, 0.34, 0.33] and totals(trip) == [0.67, 0.67, 0.66]
 }
 

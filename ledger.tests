@@ -1,10 +1,12 @@
-import ./src/samples { household, payment, road, three_runs, village_term }
+import ./src/samples {
+  costliest_term, example_term, household, neighbors_term, payment, road, three_runs, village_term,
+}
 
 fn settled(term: Term) -> List<Settlement> { settle(term).runs.map(run => run.settlement.value) }
 
 fn totals(run: Settlement) -> List<Money> { run.shares.map(share => share.total) }
 
-fn refusal(term: Term) -> Text {
+fn problem_text(term: Term) -> Text {
   _ = settle(term) catch problem { return "{problem}" }
   panic("it was settled")
 }
@@ -43,18 +45,8 @@ test "a round trip goes on from the school to the driver's stop" {
   expect run.route == ["Oak", "Elm", "Farm", "School", "Oak"] and run.cost == 14
 }
 
-// Ito drives three neighbors each time, for 1.00.
-fn neighbors(run_count: Int) -> Term {
-  Term {
-    ..village_term(List.filled_by(run_count, i => Run { label: "Run {i}", driver: "Ito" })),
-    pickup_order: ["Elm"],
-    families: [household("Ito", "Elm"), household("Diaz", "Elm"), household("Berg", "Elm")],
-    roads: [road("Elm", "School", 2)],
-  }
-}
-
 test "neighbors take turns to pay the spare cent" {
-  expect settled(neighbors(4)).map(run => totals(run))
+  expect settled(neighbors_term(4)).map(run => totals(run))
     == [[0.34, 0.33, 0.33], [0.33, 0.34, 0.33], [0.33, 0.33, 0.34], [0.34, 0.33, 0.33]]
 }
 
@@ -84,9 +76,9 @@ fn without_farm_to_oak(runs: [Run]) -> Term {
 test "a run needs only its own roads, and a missing one is named in the direction driven" {
   [mon, _, wed] = three_runs() else panic("there are three runs")
   expect totals(settled(without_farm_to_oak([wed]))[0]) == [3.5, 1.5, 0]
-  expect refusal(without_farm_to_oak([wed, mon]))
+  expect problem_text(without_farm_to_oak([wed, mon]))
     == `run 2, "Mon": the distance from "Farm" to "Oak" is missing`
-  expect refusal(without_farm_to_oak([Run { ..mon, home: true }]))
+  expect problem_text(without_farm_to_oak([Run { ..mon, home: true }]))
     == `run 1, "Mon": the distance from "Oak" to "Farm" is missing`
 }
 
@@ -94,7 +86,7 @@ test "a pickup order has to list each stop with riders, except the driver's" {
   var term = Term { ..village_term(three_runs()[..1]), pickup_order: ["Farm", "Oak"] }
   expect settled(term)[0].route == ["Elm", "Farm", "Oak", "School"]
   term.runs[0].pickup_order = []
-  expect refusal(term)
+  expect problem_text(term)
     == `run 1, "Mon": "Diaz" has riders at "Oak", which isn't in the pickup order`
 }
 
@@ -118,14 +110,14 @@ test "a family can have as many extras on a run as on a trip, and no more" {
   term.runs[1].extras.grow_by(1_000_000, terms.Extra { family: "Ito", name: "Pen", cost: 1 })
   expect totals(settled(term)[1]) == [1_000_004, 6.1, 2]
   term.runs[1].extras[0].family = "Ito"
-  expect refusal(term) == `run 2, "Tue": "Ito" can't have more than a million extras`
+  expect problem_text(term) == `run 2, "Tue": "Ito" can't have more than a million extras`
 }
 
 fn balances(term: Term) -> List<Money> { settle(term).balances.map(each => each.balance) }
 
 test "a balance is what a family drove and sent, less its shares and what it received" {
   expect balances(village_term(three_runs())) == [1.16, -3.93, 2.77]
-  expect settle(village_term(three_runs(), [payment("Diaz", "Ito", 5)])).balances == [
+  expect settle(example_term()).balances == [
     Balance { family: "Ito", shares: 8.84, drove: 10, sent: 0, received: 5, balance: -3.84 },
     Balance { family: "Diaz", shares: 8.93, drove: 5, sent: 5, received: 0, balance: 1.07 },
     Balance { family: "Berg", shares: 9.33, drove: 12.1, sent: 0, received: 0, balance: 2.77 },
@@ -134,22 +126,17 @@ test "a balance is what a family drove and sent, less its shares and what it rec
 }
 
 test "neighbors are at most a cent apart after a thousand runs" {
-  expect settle(neighbors(1000)).balances.map(each => each.shares) == [333.34, 333.33, 333.33]
+  expect settle(neighbors_term(1000)).balances.map(each => each.shares) == [333.34, 333.33, 333.33]
 }
 
 test "the runs and payments can add up to the limit, and not a cent more" {
-  // Each run costs 10,000,000,000,000 for Diaz's riders.
-  var term = Term {
-    ..neighbors(1000),
-    running_costs: trips.RunningCosts { per_distance: 0, per_rider: 1_000_000_000 },
-    families: [household("Ito", "Elm", 0), household("Diaz", "Elm", 10_000)],
-  }
-
+  var term = costliest_term()
   expect balances(term) == [max_total, -max_total]
   reason = "the runs and payments can't add up to more than 10,000,000,000,000,000.00"
-  expect refusal(Term { ..term, payments: [payment("Ito", "Diaz", 0.01)] }) == "payment 1: {reason}"
+  expect problem_text(Term { ..term, payments: [payment("Ito", "Diaz", 0.01)] })
+    == "payment 1: {reason}"
   term.runs[0].extras = [terms.Extra { family: "Diaz", name: "Pen", cost: 0.01 }]
-  expect refusal(term) == "run 1000, \"Run 999\": {reason}"
+  expect problem_text(term) == "run 1000, \"Run 999\": {reason}"
 }
 
 fn who_pays(term: Term) -> List<Text> {
@@ -163,8 +150,7 @@ test "those who owe pay those who are owed" {
 }
 
 test "a family that overpays is paid back, and exact payments leave nothing to do" {
-  expect who_pays(village_term(three_runs(), [payment("Diaz", "Ito", 5)]))
-    == ["Ito > Diaz 1.07", "Ito > Berg 2.77"]
+  expect who_pays(example_term()) == ["Ito > Diaz 1.07", "Ito > Berg 2.77"]
   exact = [payment("Diaz", "Ito", 1.16), payment("Diaz", "Berg", 2.77)]
   expect who_pays(village_term(three_runs(), exact)) == []
 }
@@ -224,13 +210,13 @@ test "an odd cent for parking counts when a later run has a spare cent" {
 }
 
 test "neighbors with parking end a term within a cent of each other" {
-  var term = neighbors(1000)
+  var term = neighbors_term(1000)
   for edit run in term.runs { run.parking = 1 }
   expect settle(term).balances.map(each => each.shares) == [666.67, 666.67, 666.66]
 }
 
 test "a neighbor who has paid far fewer spare cents still isn't two ahead on one run" {
-  var term = neighbors(7)
+  var term = neighbors_term(7)
   for edit run in term.runs[..6] { (run.riders["Ito"], run.parking) = (0, 0.01) }
   term.runs[6].parking = 1
   expect settle(term).runs[5].spare_cents_paid[..3] == [0, 3, 3]

@@ -1,5 +1,7 @@
 import json
-import ./src/samples { household, payment, three_runs, toll_village, village, village_term }
+import ./src/samples {
+  costliest_term, example_term, household, payment, three_runs, toll_village, village, village_term,
+}
 import ./terms { Extra, Run, Term }
 import ./trips { Name, Trip }
 
@@ -48,7 +50,7 @@ test "each family's statement has its runs, its payments and what it owes or is 
     Ito pays Berg 2.77
 
     """
-  expect printed(village_term(three_runs(), [payment("Diaz", "Ito", 5)])) == expected
+  expect printed(example_term()) == expected
 }
 
 test "a waived extra is shown to its family and the driver, by run and then by family" {
@@ -122,8 +124,6 @@ test "a name or a label can't add a line to the statements" {
   term.payments[0].from = "Shah\nIto pays"
   expect printed(term).lines().size == line_count
 }
-
-fn example_term() -> Term { village_term(three_runs(), [payment("Diaz", "Ito", 5)]) }
 
 fn saved(term: Term) -> Text { json.encode(ledger.settle(term)) }
 
@@ -207,10 +207,7 @@ test "no character makes a name that prints as nothing, or spoils one that has m
 }
 
 test "the costliest term can be saved and read back" {
-  var term = village_term(List.filled_by(1000, i => Run { label: "{i}", driver: "Ito" }))
-  term.running_costs = trips.RunningCosts { per_distance: 0, per_rider: 1_000_000_000 }
-  term.families = [household("Ito", "Elm", 0), household("Diaz", "Elm", 10_000)]
-  for edit road in term.roads { road.toll = 0 }
+  term = costliest_term()
   read_back = printed_from(saved(term))
   expect read_back == printed(term) and read_back.ends_with("Diaz pays Ito 10000000000000000.00\n")
 }

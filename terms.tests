@@ -1,8 +1,8 @@
-import ./src/samples { household, payment, road, three_runs, village_term }
+import ./src/samples { example_term, household, payment, road, three_runs, village_term }
 
-// Returns why the sample term is refused after a change, or none if it's accepted.
+// Returns why the example term is refused after a change, or none if it's accepted.
 fn refusal_after(change: fn(edit Term)) -> Text? {
-  var term = village_term(three_runs(), [payment("Diaz", "Ito", 5)])
+  var term = example_term()
   change(edit term)
   term.check() catch problem { return "{problem}" }
   none
@@ -69,7 +69,7 @@ test "a road may lead to a stop in any pickup order, but to no unknown place" {
 }
 
 test "a value that's out of range, or a field that isn't known, is refused as it's read" {
-  term = village_term(three_runs(), [payment("Diaz", "Ito", 5)])
+  term = example_term()
   text = json.encode(term)
   expect json.decode_strict<Term>(text) == term
   (good, bad, place) = each(

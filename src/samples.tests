@@ -3,6 +3,9 @@ import json
 import ../terms { Payment, Run, Term }
 import ../trips { Cost, Distance, Family, Riders, Road, RunningCosts, Trip }
 
+pub const monday_json: Str = embed "../examples/monday.json"
+pub const term_json: Str = embed "../examples/term.json"
+
 pub fn family(name: Str, stop: Str, riders: Riders = 1) -> Family { Family { name, stop, riders } }
 
 pub fn road(from: Str, to: Str, distance: Distance, toll: Cost = 0) -> Road {
@@ -37,8 +40,26 @@ pub fn toll_village() -> Trip {
   trip
 }
 
+// Three families at one stop, who share a drive that costs 1.00 before its toll.
+pub fn three_neighbors(toll: Cost = 0) -> Trip {
+  Trip {
+    ..village(),
+    families: [family("Ito", "Elm"), family("Diaz", "Elm"), family("Berg", "Elm")],
+    roads: [road("Elm", "School", 2, toll)],
+  }
+}
+
 pub fn village_term(runs: [Run], payments: [Payment] = []) -> Term {
-  trip = toll_village()
+  term_like(toll_village(), runs, payments)
+}
+
+// Ito drives the three neighbors each time, for 1.00.
+pub fn neighbors_term(run_count: Int) -> Term {
+  runs = List.filled_by(run_count, i => Run { label: "Run {i}", driver: "Ito" })
+  term_like(three_neighbors(), runs)
+}
+
+fn term_like(trip: Trip, runs: [Run], payments: [Payment] = []) -> Term {
   Term {
     school: trip.school,
     pickup_order: trip.pickup_order,
@@ -73,6 +94,18 @@ pub fn three_runs() -> List<Run> {
       extras: [terms.Extra { family: "Berg", name: "Snack", cost: 2 }],
     },
   ]
+}
+
+// The term in examples/term.json.
+pub fn example_term() -> Term { village_term(three_runs(), [payment("Diaz", "Ito", 5)]) }
+
+// Each run costs 10,000,000,000,000 for Diaz's riders, so together they just reach a term's limit.
+pub fn costliest_term() -> Term {
+  Term {
+    ..neighbors_term(1000),
+    running_costs: RunningCosts { per_distance: 0, per_rider: 1_000_000_000 },
+    families: [household("Ito", "Elm", 0), household("Diaz", "Elm", 10_000)],
+  }
 }
 
 // Returns the path to every value inside some JSON. A step is a name, or an index from 0.

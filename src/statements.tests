@@ -2,7 +2,7 @@
 import json { Node, Tree }
 import ../ledger { Ledger }
 import ../report
-import ./samples { paths_in, payment, three_runs, village_term }
+import ./samples { example_term, paths_in }
 import ./term_model { generated_term }
 
 test "saving a result and reading it back changes nothing in its statements" (seed: u64) {
@@ -46,7 +46,7 @@ fn line_count(saved: Tree) -> Int {
 
 test "with any one value removed or replaced, a result is refused or keeps every line" {
   // A result that has lost a waived extra is the true result of another term, so this has none.
-  var term = village_term(three_runs(), [payment("Diaz", "Ito", 5)])
+  var term = example_term()
   term.runs[2].extras = []
   saved = json.parse(json.encode(ledger.settle(term))).tree()
   whole = line_count(saved)

@@ -1,9 +1,7 @@
 // These tests run the real main on a simulated machine.
 import carpool { Settlement }
 import server/scenarios { CommandResult, run_command }
-
-const monday: Str = embed "../../examples/monday.json"
-const term: Str = embed "../../examples/term.json"
+import ../samples { monday_json, term_json }
 
 const monday_report = """
   Ito drove Elm > Farm > Oak > School, a distance of 18.
@@ -42,25 +40,26 @@ const bad_amounts: List<(Text, Text)> = [
 ]
 
 pub fn with_tool(scene: fn()) {
-  scenarios.run(main, autostart: false, files: [("monday.json", monday)], scene)
+  scenarios.run(main, autostart: false, files: [("monday.json", monday_json)], scene)
 }
 
-fn refusal(message: Str) -> CommandResult {
+// All that the command does when it refuses its input.
+pub fn refusal(message: Str) -> CommandResult {
   CommandResult { exit_code: 1, stderr: "carpool: {message}\n" }
 }
 
 test "a trip is read from a file or from standard input" with scenarios {
   with_tool(() => {
     expect run_command("monday.json") == CommandResult { stdout: monday_report }
-    expect run_command("", input: monday) == CommandResult { stdout: monday_report }
-    expect run_command("-", input: monday) == CommandResult { stdout: monday_report }
+    expect run_command("", input: monday_json) == CommandResult { stdout: monday_report }
+    expect run_command("-", input: monday_json) == CommandResult { stdout: monday_report }
   })
 }
 
 test "--json prints the whole settlement" with scenarios {
   with_tool(() => {
     printed = json.decode_strict<Settlement>(run_command("--json monday.json").stdout)
-    expect printed == carpool.settle(json.decode<Trip>(monday))
+    expect printed == carpool.settle(json.decode<Trip>(monday_json))
   })
 }
 
@@ -80,13 +79,13 @@ test "--json keeps the names and the decimal places that other programs read" wi
 }
 
 test "a result that was written before there was parking can still be read" {
-  settlement = carpool.settle(json.decode<Trip>(monday))
+  settlement = carpool.settle(json.decode<Trip>(monday_json))
   older = json.encode(settlement).replace(`"for_parking":0.00,`, "")
   expect not older.contains("parking") and json.decode_strict<Settlement>(older) == settlement
 }
 
 fn monday_with_parking(fee: Str) -> Text {
-  monday.replace(`"driver": "Ito",`, "\"driver\": \"Ito\", \"parking\": {fee},")
+  monday_json.replace(`"driver": "Ito",`, "\"driver\": \"Ito\", \"parking\": {fee},")
 }
 
 test "a trip's parking is read and billed, or refused as any other amount is" with scenarios {
@@ -100,7 +99,7 @@ test "a trip's parking is read and billed, or refused as any other amount is" wi
 }
 
 test "the report shows a credit, and whichever family drove as having paid" with scenarios {
-  toll_free_detour = monday
+  toll_free_detour = monday_json
     .replace(`"driver": "Ito"`, `"driver": "Berg"`)
     .replace(`"distance": 10, "toll": 1.00`, `"distance": 10`)
     .replace(`"riders": 2`, `"riders": 0`)
@@ -136,7 +135,7 @@ test "the report shows a credit, and whichever family drove as having paid" with
 }
 
 test "a run with no riders says so, and shows what was waived" with scenarios {
-  empty = monday.replace(`"riders": 1`, `"riders": 0`).replace(`"riders": 2`, `"riders": 0`)
+  empty = monday_json.replace(`"riders": 1`, `"riders": 0`).replace(`"riders": 2`, `"riders": 0`)
   with_tool(() => {
     printed = run_command("", input: empty).stdout
     expect printed.starts_with("Nobody rode.\n")
@@ -148,14 +147,14 @@ test "a run with no riders says so, and shows what was waived" with scenarios {
 
 test "a name can't add a line to the report" with scenarios {
   with_tool(() => {
-    printed = run_command("", input: monday.replace("Ito", `Ito\nDue`)).stdout
+    printed = run_command("", input: monday_json.replace("Ito", `Ito\nDue`)).stdout
     expect printed.lines().size == monday_report.lines().size
   })
 }
 
 // Text that's copied from a map or a list of contacts often has one.
 test "an invisible direction mark in a name doesn't show in the report" with scenarios {
-  marked = monday.replace("Ito", `Ito\u200f`).replace("Farm", `\u200eFarm`)
+  marked = monday_json.replace("Ito", `Ito\u200f`).replace("Farm", `\u200eFarm`)
   with_tool(() => {
     expect run_command("", input: marked) == CommandResult { stdout: monday_report }
   })
@@ -164,17 +163,17 @@ test "an invisible direction mark in a name doesn't show in the report" with sce
 test "a name or label with only direction marks and spaces is blank" with scenarios {
   blank = each(`\u200e`, ` \u200f `, `\u061c\u200b`)
   with_tool(() => {
-    expect run_command("--term", input: term.replace("Berg", blank))
+    expect run_command("--term", input: term_json.replace("Berg", blank))
       == refusal(`"families[2].name": can't be blank`)
-    expect run_command("--term", input: term.replace("Tue", blank))
+    expect run_command("--term", input: term_json.replace("Tue", blank))
       == refusal(`run 2: "label": can't be blank`)
-    expect run_command("", input: monday.replace("School", blank))
+    expect run_command("", input: monday_json.replace("School", blank))
       == refusal(`"school": can't be blank`)
   })
 }
 
 test "a name with more than a direction mark is kept as given" with scenarios {
-  marked = term.replace("Berg", `Berg\u200e`)
+  marked = term_json.replace("Berg", `Berg\u200e`)
   with_tool(() => {
     expect run_command("--term", input: marked).stdout.ends_with("\nIto pays Berg 2.77\n")
     result = json.decode<ledger.Ledger>(run_command("--term --json", input: marked).stdout)
@@ -185,11 +184,11 @@ test "a name with more than a direction mark is kept as given" with scenarios {
 test "a trip that's refused prints only the reason" with scenarios {
   with_tool(() => {
     expect run_command("", input: "\{") == refusal("must be JSON, but ends too soon")
-    expect run_command("", input: monday.replace("1.00", "-1"))
+    expect run_command("", input: monday_json.replace("1.00", "-1"))
       == refusal(`"roads[3].toll": must be 0 to 1000000000`)
-    expect run_command("", input: monday.replace(`"Farm", "Oak"]`, `"Oak", "Farm", "Oak"]`))
+    expect run_command("", input: monday_json.replace(`"Farm", "Oak"]`, `"Oak", "Farm", "Oak"]`))
       == refusal(`"Oak" is in the pickup order twice`)
-    misspelled = run_command("", input: monday.replace("toll", "tol"))
+    misspelled = run_command("", input: monday_json.replace("toll", "tol"))
     expect misspelled.exit_code == 1 and misspelled.stderr.contains("tol isn't allowed here")
   })
 }
@@ -219,7 +218,7 @@ test "each refusal says what's wrong, and where" with scenarios {
       (first_road, `"from": "Oak", "to": "Elm"`, `the distance from "Elm" to "Farm" is missing`),
       (`"distance": 8`, `"distance": 8, "distance": 1`, `"roads[0].distance": appears twice`),
     ] {
-      expect run_command("", input: monday.replace(good, bad)) == refusal(message)
+      expect run_command("", input: monday_json.replace(good, bad)) == refusal(message)
     }
   })
 }
@@ -229,10 +228,12 @@ test "a ninth family is refused" with scenarios {
   with_tool(() => {
     expect run_command(
       "",
-      input: monday.replace(`"families": [`, `"families": [` + more[1..].join("")),
+      input: monday_json.replace(`"families": [`, `"families": [` + more[1..].join("")),
     ).exit_code == 0
-    expect run_command("", input: monday.replace(`"families": [`, `"families": [` + more.join("")))
-      == refusal(`"families": can't be more than eight`)
+    expect run_command(
+      "",
+      input: monday_json.replace(`"families": [`, `"families": [` + more.join("")),
+    ) == refusal(`"families": can't be more than eight`)
   })
 }
 
@@ -245,7 +246,7 @@ test "a missing file or a wrong option exits with 2" with scenarios {
 }
 
 test "a damaged trip is settled or refused, and never panics" (position: u16, new_byte: u8) {
-  var input = copy monday.bytes
+  var input = copy monday_json.bytes
   input[Int(position) % input.size] = new_byte
   trip = json.decode_strict<Trip>(input) catch _ { return }
   _ = report.text(carpool.settle(trip) catch _ { return })
@@ -253,9 +254,9 @@ test "a damaged trip is settled or refused, and never panics" (position: u16, ne
 
 test "--term prints the statements, and then who pays whom" with scenarios {
   with_tool(() => {
-    printed = run_command("--term", input: term)
+    printed = run_command("--term", input: term_json)
     expect printed
-      == CommandResult { stdout: report.statements(ledger.settle(json.decode<Term>(term))) }
+      == CommandResult { stdout: report.statements(ledger.settle(json.decode<Term>(term_json))) }
     expect printed.stdout.ends_with("\n\nIto pays Diaz 1.07\nIto pays Berg 2.77\n")
   })
 }
@@ -263,7 +264,7 @@ test "--term prints the statements, and then who pays whom" with scenarios {
 test "--term --json gives each run as a trip with a label, the balances and the transfers"
     with scenarios {
   with_tool(() => {
-    printed = run_command("--term --json", input: term).stdout.words().list().join("")
+    printed = run_command("--term --json", input: term_json).stdout.words().list().join("")
     expect printed.starts_with(
       `{"runs":[{"label":"Mon","driver":"Ito","route":["Elm","Farm","Oak","School"],`
         + `"distance":18.000,"cost":10.00,"shares":[{"family":"Ito","for_distance":1.00,`
@@ -283,8 +284,8 @@ test "--term --json gives each run as a trip with a label, the balances and the 
 
 test "what --term --json prints can be read back for the same statements" with scenarios {
   with_tool(() => {
-    saved = json.decode_strict<ledger.Ledger>(run_command("--term --json", input: term).stdout)
-    expect report.statements(saved) == run_command("--term", input: term).stdout
+    saved = json.decode_strict<ledger.Ledger>(run_command("--term --json", input: term_json).stdout)
+    expect report.statements(saved) == run_command("--term", input: term_json).stdout
   })
 }
 
@@ -313,13 +314,13 @@ test "a term that's refused prints only the reason, and the run or payment at fa
         `run 1, "Mon": the distance from "Farm" to "Oak" is missing`,
       ),
     ] {
-      expect run_command("--term", input: term.replace(good, bad)) == refusal(message)
+      expect run_command("--term", input: term_json.replace(good, bad)) == refusal(message)
     }
   })
 }
 
 fn term_with_parking(fee: Str) -> Text {
-  term.replace(`"label": "Tue",`, "\"label\": \"Tue\", \"parking\": {fee},")
+  term_json.replace(`"label": "Tue",`, "\"label\": \"Tue\", \"parking\": {fee},")
 }
 
 test "a run's parking is in the statements, or is refused with the run's position" with scenarios {
@@ -337,12 +338,12 @@ test "a run's parking is in the statements, or is refused with the run's positio
 test "a trip isn't read as a term, or a term as a trip" with scenarios {
   with_tool(() => {
     expect run_command("--term monday.json").exit_code == 1
-    expect run_command("", input: term).exit_code == 1
+    expect run_command("", input: term_json).exit_code == 1
   })
 }
 
 test "a damaged term is settled or refused, and never panics" (position: u16, new_byte: u8) {
-  var input = copy term.bytes
+  var input = copy term_json.bytes
   input[Int(position) % input.size] = new_byte
   _ = settle(input, Options { file: none, term: true, json: false }) catch _ { return }
 }

@@ -1,4 +1,4 @@
-import ./src/samples { family, road, three_neighbors, toll_village, village }
+import ./src/samples { family, monday_json, road, three_neighbors, toll_village, village }
 
 fn totals(trip: Trip) -> List<Money> { settle(trip).shares.map(share => share.total) }
 
@@ -23,6 +23,21 @@ test "a driver with no riders gets the whole cost back" {
   trip.families[0].riders = 0
   expect totals(trip) == [0, 1.5, 7.5]
   expect settle(trip).due_to_driver == 9
+}
+
+test "the pickup order is followed as typed, even back to the start" {
+  trip = Trip { ..json.decode_strict<Trip>(monday_json), pickup_order: ["Farm", "Elm", "Oak"] }
+  settlement = settle(trip)
+  expect settlement.route == ["Elm", "Farm", "Elm", "Oak", "School"]
+  expect settlement.distance == 22 and settlement.cost == 17.1
+  expect totals(trip) == [2.59, 5.93, 8.58, 0]
+}
+
+test "a misspelled toll is lost, unless the JSON is read strictly" {
+  misspelled = monday_json.replace(`"toll"`, `"tolls"`)
+  expect settle(json.decode<Trip>(monday_json)).cost == 15.1
+  expect settle(json.decode<Trip>(misspelled)).cost == 14.1
+  expect json.decode_strict<Trip>(misspelled) fails json.Error { path: "roads[3].tolls", .. }
 }
 
 test "a share lists distance, tolls, riders and extras" {

@@ -40,6 +40,20 @@ test "a run home is driven backwards, on the roads that lead that way" {
   expect both_ways.cost == 13 and totals(both_ways) == [2.34, 2.33, 8.33]
 }
 
+test "a tie between detours goes the same way on the run home as on the run there" {
+  var term = village_term([
+    Run { label: "There", driver: "Ito" },
+    Run { label: "Back", driver: "Ito", home: true },
+  ])
+  for edit leg in term.roads { leg.toll = 0 }
+  term.roads[1] = road("Elm", "Oak", 12, 1)
+  term.roads[2] = road("Elm", "School", 6, 20)
+  expect settled(term).map(run => totals(run)) == [[3, 3, 3], [3, 3, 3]]
+  for run in settled(term) {
+    expect run.shares.map(share => share.for_tolls) == [0, 0.5, -0.5]
+  }
+}
+
 test "a round trip goes on from the school to the driver's stop" {
   run = settled(village_term([Run { label: "Mon", driver: "Diaz", round_trip: true }]))[0]
   expect run.route == ["Oak", "Elm", "Farm", "School", "Oak"] and run.cost == 14
@@ -105,6 +119,16 @@ test "a term is checked before it's settled" {
   }
 }
 
+test "an unknown driver is refused before a bad payment, and that before a missing road" {
+  var term = Term { ..without_farm_to_oak(three_runs()), payments: [payment("Diaz", "Ito", 0)] }
+  term.runs[2].driver = "Kim"
+  expect problem_text(term) == `run 3, "Wed": the driver, "Kim", isn't one of the families`
+  term.runs[2].driver = "Diaz"
+  expect problem_text(term) == "payment 1: the amount can't be 0"
+  term.payments[0].amount = 5
+  expect problem_text(term) == `run 1, "Mon": the distance from "Farm" to "Oak" is missing`
+}
+
 test "a family can have as many extras on a run as on a trip, and no more" {
   var term = village_term(three_runs()[..2])
   term.runs[1].extras.grow_by(1_000_000, terms.Extra { family: "Ito", name: "Pen", cost: 1 })
@@ -168,6 +192,23 @@ test "a term with only payments is cleared by the fewest transfers" {
   term.families.append([household("Shah", "Oak"), household("Cole", "Oak")])
   expect balances(term) == [6, 5, -5, -3, -3]
   expect who_pays(term) == ["Berg > Diaz 5.00", "Shah > Ito 3.00", "Cole > Ito 3.00"]
+}
+
+test "recording one transfer may change the others" {
+  var term = village_term(
+    [],
+    [
+      payment("Ito", "Berg", 7),
+      payment("Diaz", "Berg", 2),
+      payment("Diaz", "Shah", 1),
+      payment("Cole", "Shah", 7),
+    ],
+  )
+  term.families.append([household("Shah", "Oak"), household("Cole", "Oak")])
+  expect who_pays(term)
+    == ["Berg > Ito 7.00", "Berg > Diaz 2.00", "Shah > Diaz 1.00", "Shah > Cole 7.00"]
+  term.payments.push(payment("Berg", "Diaz", 2))
+  expect who_pays(term) == ["Berg > Cole 7.00", "Shah > Ito 7.00", "Shah > Diaz 1.00"]
 }
 
 fn parking_items(run: Settlement) -> List<Money> { run.shares.map(share => share.for_parking) }

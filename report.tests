@@ -193,6 +193,22 @@ test "a result whose parts don't fit together is refused, and the error names th
     == `run 1, "Mon", doesn't fit the rest of the result, so the term has to be settled again`
 }
 
+fn mismatch_after(change: fn(edit Ledger)) -> Text {
+  _ = printed_after(change) catch Mismatch(mismatch) { return "{mismatch}" }
+  panic("it was printed")
+}
+
+test "the error's text begins with the part that doesn't fit" {
+  expect mismatch_after(result => result.payments[0].to = "Kim")
+    .starts_with("payment 1 doesn't fit")
+  expect mismatch_after(result => result.transfers[0].amount = 0)
+    .starts_with("transfer 1 doesn't fit")
+  expect mismatch_after(result => result.transfers.truncate(1))
+    .starts_with(`the balance for "Ito" doesn't fit`)
+  expect mismatch_after(result => result.balances[2].family = "Ito")
+    .starts_with(`a second balance for "Ito" doesn't fit`)
+}
+
 test "no character makes a name that prints as nothing, or spoils one that has more in it" {
   var invisible = List<Text>()
   for code in 0..=0x10ffff {

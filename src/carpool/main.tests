@@ -181,6 +181,21 @@ test "a name with more than a direction mark is kept as given" with scenarios {
   })
 }
 
+test "a name with a space at its end is another family's" with scenarios {
+  input =
+    monday_json.replace(`"Shah", "stop": "Oak", "riders": 0`, `"Ito ", "stop": "Elm", "riders": 1`)
+  with_tool(() => {
+    lines = run_command("", input: input).stdout.lines().map(line => line.words().list().join(" "))
+    expect lines.filter(line => line.starts_with("Own") or line.starts_with("Due")) == [
+      "Own share, already paid 1.25",
+      "Due to Ito 5.60",
+      "Due to Ito 7.25",
+      "Due to Ito 1.25",
+      "Due to Ito in all 14.10",
+    ]
+  })
+}
+
 test "a trip that's refused prints only the reason" with scenarios {
   with_tool(() => {
     expect run_command("", input: "\{") == refusal("must be JSON, but ends too soon")
@@ -316,6 +331,22 @@ test "a term that's refused prints only the reason, and the run or payment at fa
     ] {
       expect run_command("--term", input: term_json.replace(good, bad)) == refusal(message)
     }
+  })
+}
+
+fn term_with_absent_families(count: Int) -> Text {
+  last = `"stop": "Farm", "riders": 1 }`
+  more = List.filled_by(count, i => ", \{\"name\": \"F{i}\", \"stop\": \"Oak\", \"riders\": 0}")
+  term_json.replace(last, last + more.join(""))
+}
+
+test "families that never ride owe nothing, but count toward a term's eight" with scenarios {
+  with_tool(() => {
+    printed = run_command("--term", input: term_with_absent_families(5)).stdout
+    for i in 0..5 { expect printed.contains("  F{i} owes nothing\n") }
+    expect printed.ends_with("\n\nIto pays Diaz 1.07\nIto pays Berg 2.77\n")
+    expect run_command("--term", input: term_with_absent_families(6))
+      == refusal(`"families": can't be more than eight`)
   })
 }
 

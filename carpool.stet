@@ -8,7 +8,7 @@ import ./src/groups { Group, Member }
 import ./src/parking
 import ./src/rounding
 import ./src/routes
-import ./src/runs
+import ./src/route_specs
 import ./src/shapley { Prices, order_count }
 import ./trips { Extra, Family, Length, Money, Name, Problem, Trip }
 
@@ -97,14 +97,14 @@ internal fn settle_after(trip: Trip, paid: SpareCents) -> (Settlement, SpareCent
   claim never panics
 
   // A trip is settled just when its parts agree and it has every road that's needed.
-  claim succeeds == (trip.is_sound() and runs.has_needed_roads(trip))
+  claim succeeds == (trip.is_sound() and route_specs.has_needed_roads(trip))
 
   // If its parts don't agree, the refusal names a fault that it really has.
   claim if fails problem and not trip.is_sound() { trip.has_fault(problem) }
 
   // A trip whose parts agree is refused only for want of a road that's needed, which it names.
   claim if fails problem and trip.check() succeeds {
-    problem is :missing_road(from, to) and runs.lacks_needed_road(trip, from, to)
+    problem is :missing_road(from, to) and route_specs.lacks_needed_road(trip, from, to)
   }
 
   // Each family has a bill, whose items add up, and which charges only its own riders and extras.
@@ -127,7 +127,7 @@ internal fn settle_after(trip: Trip, paid: SpareCents) -> (Settlement, SpareCent
   // The route makes the stops that have riders, in the pickup order.
   claim if succeeds {
     settlement.driver == trip.driver
-      and settlement.route == runs.places_via(trip, runs.pickups(trip))
+      and settlement.route == route_specs.places_via(trip, route_specs.pickups(trip))
   }
 
   // No child is left behind, and everyone gets to school.
@@ -138,7 +138,7 @@ internal fn settle_after(trip: Trip, paid: SpareCents) -> (Settlement, SpareCent
       }
     }
   } by {
-    whole_run_leaves_nobody_behind(trip)
+    whole_route_leaves_nobody_behind(trip)
   }
 
   // The shares add up to the trip's cost.
@@ -215,15 +215,15 @@ internal fn settle_after(trip: Trip, paid: SpareCents) -> (Settlement, SpareCent
 
   // The distance, the tolls and the cost are those of the roads along the route.
   claim if succeeds {
-    settlement.distance.units == runs.distance_along(trip, settlement.route)
+    settlement.distance.units == route_specs.distance_along(trip, settlement.route)
       and settlement.shares.sum(share => share.for_tolls.units)
-        == runs.tolls_along(trip, settlement.route)
+        == route_specs.tolls_along(trip, settlement.route)
       and settlement.cost.units
-        == runs.price_along(trip, settlement.route)
+        == route_specs.price_along(trip, settlement.route)
           + settlement.shares.sum(share => cents_beyond_fare(share))
   }
 
-  // Each group's fare, which the next two claims start from, is that of its cheapest run.
+  // Each group's fare, which the next two claims start from, is that of its cheapest route.
   claim if succeeds {
     routes.fares_by_group(trip) returns fares
       and every group: Group { routes.is_fare_of(trip, group, fares[group]) }
@@ -290,7 +290,7 @@ internal fn settle_after(trip: Trip, paid: SpareCents) -> (Settlement, SpareCent
 
   trip.check()
   fares = routes.fares_by_group(trip)
-  whole_run = fares[groups.everyone]
+  whole_route = fares[groups.everyone]
 
   // The part for distance is what's left after tolls. If the two were rounded apart and then added,
   // neighbors could end up two cents apart.
@@ -300,21 +300,21 @@ internal fn settle_after(trip: Trip, paid: SpareCents) -> (Settlement, SpareCent
   spec prices = fares.map(fare => fare.price)
   prove every member: Member { shapley.saves_nothing(prices, member) }
   prove every member: Member {
-    runs.rides(trip, member) or shapley.adds_nothing(prices, member)
+    route_specs.rides(trip, member) or shapley.adds_nothing(prices, member)
   }
 
   prove every member: Member {
-    runs.rides(trip, member) or shapley.adds_nothing(fares.map(fare => fare.tolls), member)
+    route_specs.rides(trip, member) or shapley.adds_nothing(fares.map(fare => fare.tolls), member)
   }
 
   prove every a: Member, b: Member {
-    if runs.ride_from_one_stop(trip, a, b) { shapley.are_alike(prices, a, b) }
+    if route_specs.ride_from_one_stop(trip, a, b) { shapley.are_alike(prices, a, b) }
   }
 
   prove every member in trip.families.size..groups.max_members { fare_cents[member] == 0 }
-  prove fare_cents[..trip.families.size].sum() == whole_run.price
+  prove fare_cents[..trip.families.size].sum() == whole_route.price
   shares = bills(trip, fare_cents[..trip.families.size], toll_cents, parking_cents)
-  cost = whole_cost(trip, whole_run.price)
+  cost = whole_cost(trip, whole_route.price)
 
   prove every share in shares { share.total >= 0 }
   proof none_exceeds_the_sum(shares)
@@ -323,11 +323,11 @@ internal fn settle_after(trip: Trip, paid: SpareCents) -> (Settlement, SpareCent
     == parking.charged(trip.parking, trip.families).units
   proof totals_are_fares_and_own_costs(shares)
   proof items_add_up_to_fares(shares, fare_cents[..trip.families.size])
-  prove shares.sum(share => share.for_distance.units + share.for_tolls.units) == whole_run.price
+  prove shares.sum(share => share.for_distance.units + share.for_tolls.units) == whole_route.price
   prove every member in trip.families.size..groups.max_members { toll_cents[member] == 0 }
-  prove toll_cents[..trip.families.size].sum() == whole_run.tolls
+  prove toll_cents[..trip.families.size].sum() == whole_route.tolls
   prove shares.map(share => share.for_tolls.units) == toll_cents[..trip.families.size]
-  prove shares.sum(share => share.for_tolls.units) == whole_run.tolls
+  prove shares.sum(share => share.for_tolls.units) == whole_route.tolls
   prove every i, a in trip.families {
     every j, b in trip.families {
       if parking.are_neighbors(a, b) {
@@ -366,7 +366,7 @@ internal fn settle_after(trip: Trip, paid: SpareCents) -> (Settlement, SpareCent
   settled = Settlement {
     driver: trip.driver,
     route: routes.driven(trip),
-    distance: whole_run.distance,
+    distance: whole_route.distance,
     cost,
     due_to_driver: total_due(shares),
     shares,
@@ -377,7 +377,7 @@ internal fn settle_after(trip: Trip, paid: SpareCents) -> (Settlement, SpareCent
 
 // Listing, changing or leaving out a road that no group would drive changes nobody's bill.
 pub proof fn undriven_roads_change_no_bill(trip: Trip, other: Trip, paid: SpareCents) {
-  require runs.differ_in_undriven_roads(trip, other)
+  require route_specs.differ_in_undriven_roads(trip, other)
   claim if settle_after(trip, paid) returns (a, _) and settle_after(other, paid) returns (b, _) {
     a.shares == b.shares
   }
@@ -415,7 +415,7 @@ pub proof fn no_toll_is_made_up(trip: Trip, paid: SpareCents) {
       and routes.fares_by_group(trip) returns fares
       and settle_after(trip, paid) returns (settlement, _) {
     prove every group: Group { fares[group].tolls == 0 } by {
-      routes.free_roads_make_free_runs(trip, group, fares[group])
+      routes.free_roads_make_free_routes(trip, group, fares[group])
     }
 
     nothing_splits_into_nothing(

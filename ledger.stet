@@ -6,7 +6,7 @@ import format { Flat }
 import json { Json }
 import ./carpool { Settlement, SpareCents, no_spare_cents, ride_cents }
 import ./src/clearing
-import ./src/runs { distance_along, pickups, road_taken, tolls_along }
+import ./src/route_specs { distance_along, pickups, road_taken, tolls_along }
 import ./terms { Family, Fault, Payment, Problem, Run, Term, max_total }
 import ./trips { Money, Name, Riders, Road, Trip }
 

@@ -110,9 +110,9 @@ fn cheapest_to(trip: Trip, ways: [(Text, Int)], to: Str) -> Int {
 }
 
 // One way to school. `calls` has the positions of its stops in the pickup order, latest first.
-data Run { calls: List<Int>, places: List<Text>, distance: Length, tolls: Int, price: Int }
+data Route { calls: List<Int>, places: List<Text>, distance: Length, tolls: Int, price: Int }
 
-fn run_through(trip: Trip, positions: [Int], home: Bool) -> Run {
+fn route_through(trip: Trip, positions: [Int], home: Bool) -> Route {
   stops = positions.map(position => trip.pickup_order[position])
   var calls = [trip.start] + stops + [trip.school, trip.return_to else trip.school]
   if home { calls.reverse() }
@@ -127,7 +127,7 @@ fn run_through(trip: Trip, positions: [Int], home: Bool) -> Run {
     places.push(next)
   }
 
-  Run { calls: positions.reversed(), places, distance, tolls, price: (exact + 50_000) / 100_000 }
+  Route { calls: positions.reversed(), places, distance, tolls, price: (exact + 50_000) / 100_000 }
 }
 
 fn positions_of(trip: Trip, group: [Family]) -> List<Int> {
@@ -139,27 +139,27 @@ fn positions_of(trip: Trip, group: [Family]) -> List<Int> {
   positions
 }
 
-// Returns every run, cheapest first. Of two with the same price, the one that skips the last stop
-// at which they differ comes first, so a direct run comes before its detours.
-fn ranked_runs(trip: Trip, home: Bool) -> List<Run> {
+// Returns every route, cheapest first. Of two with the same price, the one that skips the last stop
+// at which they differ comes first, so a direct route comes before its detours.
+fn ranked_routes(trip: Trip, home: Bool) -> List<Route> {
   var choices: List<List<Int>> = [[]]
   for position in positions_of(trip, trip.families) {
     choices.append(choices.map(earlier => earlier + [position]))
   }
 
-  var runs = choices.map(positions => run_through(trip, positions, home))
-  runs.sort_with((a, b) => a.price < b.price or (a.price == b.price and a.calls < b.calls))
-  runs
+  var routes = choices.map(positions => route_through(trip, positions, home))
+  routes.sort_with((a, b) => a.price < b.price or (a.price == b.price and a.calls < b.calls))
+  routes
 }
 
-fn model_run(trip: Trip, ranked: [Run], group: [Family]) -> Run {
+fn model_route(trip: Trip, ranked: [Route], group: [Family]) -> Route {
   needed = positions_of(trip, group)
   if needed.is_empty() {
-    return Run { calls: [], places: [], distance: 0, tolls: 0, price: 0 }
+    return Route { calls: [], places: [], distance: 0, tolls: 0, price: 0 }
   }
 
-  ranked.first_where(run => needed.all(position => run.calls.has(position)))
-    else panic("one run makes every stop")
+  ranked.first_where(route => needed.all(position => route.calls.has(position)))
+    else panic("one route makes every stop")
 }
 
 fn group_of(trip: Trip, subset: Int) -> List<Family> {
@@ -263,17 +263,17 @@ fn model_settlement(trip: Trip) -> Settlement {
 
 // `paid` counts each family's spare cents. A run home is priced along its routes, backwards.
 pub fn model_settlement_in_term(trip: Trip, home: Bool, edit paid: List<Int>) -> Settlement {
-  ranked = ranked_runs(trip, home)
+  ranked = ranked_routes(trip, home)
   earlier = copy paid
   var uncounted = copy paid
   fares = model_parts(trip, edit paid, group => {
-    if home { model_run(trip, ranked, group).price } else { model_price(trip, group) }
+    if home { model_route(trip, ranked, group).price } else { model_price(trip, group) }
   })
 
-  tolls = model_parts(trip, edit uncounted, group => model_run(trip, ranked, group).tolls)
+  tolls = model_parts(trip, edit uncounted, group => model_route(trip, ranked, group).tolls)
   parking = model_parking(trip, fares, earlier, edit paid)
-  whole_run = model_run(trip, ranked, trip.families)
-  var shares = List<Share>(), cost = Money.units(whole_run.price), kept: Money = 0
+  whole_route = model_route(trip, ranked, trip.families)
+  var shares = List<Share>(), cost = Money.units(whole_route.price), kept: Money = 0
   for i, payer in trip.families {
     for_riders = trip.running_costs.per_rider * payer.riders
     extras = payer.extras.sum(extra => extra.cost)
@@ -295,8 +295,8 @@ pub fn model_settlement_in_term(trip: Trip, home: Bool, edit paid: List<Int>) ->
 
   Settlement {
     driver: trip.driver,
-    route: whole_run.places.map(place => trips.Name(place)),
-    distance: whole_run.distance,
+    route: whole_route.places.map(place => trips.Name(place)),
+    distance: whole_route.distance,
     cost,
     shares,
     due_to_driver: cost - kept,

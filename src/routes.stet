@@ -1,6 +1,6 @@
-// Prices the run for every group of families. The trip has to have passed its `check`.
+// Prices the route for every group of families. The trip has to have passed its `check`.
 import ./groups { Group, Member }
-import ./runs {
+import ./route_specs {
   chosen_stops, is_leg, lacks_needed_road, pickups, places_via, ride_from_one_stop, rides,
 }
 import ./shapley { Price }
@@ -33,21 +33,22 @@ pub fn driven(trip: Trip) -> List<Name> {
 pub spec fn is_fare_along(trip: Trip, places: [Name], fare: Fare) -> Bool {
   opaque
 
-  fare.distance.units == runs.distance_along(trip, places)
-    and fare.tolls == runs.tolls_along(trip, places)
-    and fare.price == runs.price_along(trip, places)
+  fare.distance.units == route_specs.distance_along(trip, places)
+    and fare.tolls == route_specs.tolls_along(trip, places)
+    and fare.price == route_specs.price_along(trip, places)
 }
 
-// Whether it's the fare for a group's best run. A group with no riders has no run.
+// Whether it's the fare for a group's best route. A group with no riders has no route.
 pub spec fn is_fare_of(trip: Trip, group: Group, fare: Fare) -> Bool {
   opaque
 
-  if not runs.has_riders(trip, group) {
+  if not route_specs.has_riders(trip, group) {
     return fare.distance == 0 and fare.price == 0 and fare.tolls == 0
   }
 
   any set: StopSet {
-    runs.is_best_run(trip, set, group) and is_fare_along(trip, runs.places_on(trip, set), fare)
+    route_specs.is_best_route(trip, set, group)
+      and is_fare_along(trip, route_specs.places_on(trip, set), fare)
   }
 }
 
@@ -63,7 +64,7 @@ pub fn fares_by_group(trip: Trip) -> List<Fare> fails Problem {
     problem is :missing_road(from, to) and lacks_needed_road(trip, from, to)
   }
 
-  claim if succeeds { runs.has_needed_roads(trip) }
+  claim if succeeds { route_specs.has_needed_roads(trip) }
   claim if succeeds {
     every group: Group { is_fare_of(trip, group, result[group]) }
   }
@@ -99,17 +100,17 @@ pub fn fares_by_group(trip: Trip) -> List<Fare> fails Problem {
     cheapest_is_best(trip, direct, homes, group, fares[group])
   }
 
-  proof everyone_takes_the_whole_run(trip, fares[groups.everyone])
+  proof everyone_takes_the_whole_route(trip, fares[groups.everyone])
   fares
 }
 
-// Returns the fare for each set of stops, on the run that makes just those.
+// Returns the fare for each set of stops, on the route that makes just those.
 fn direct_fares(trip: Trip, stops: [Name]) -> List<Fare> fails Problem {
   proved require trip.is_sound(), stops == pickups(trip), stops.size <= groups.max_members
   claim never panics
   claim if succeeds { result.size == groups.count }
   claim if succeeds { are_direct_fares(trip, result) }
-  claim if succeeds { runs.has_needed_roads(trip) }
+  claim if succeeds { route_specs.has_needed_roads(trip) }
   claim if fails problem {
     problem is :missing_road(from, to) and lacks_needed_road(trip, from, to)
   }
@@ -119,23 +120,27 @@ fn direct_fares(trip: Trip, stops: [Name]) -> List<Fare> fails Problem {
   for set in 0..groups.count {
     invariant fares.size == set
 
-    // Each run so far had its roads, and was priced along them.
+    // Each route so far had its roads, and was priced along them.
     invariant every done in 0..set {
-      is_fare_along(trip, runs.places_on(trip, StopSet(done)), fares[done])
+      is_fare_along(trip, route_specs.places_on(trip, StopSet(done)), fares[done])
     }
 
-    invariant every done in 0..set { has_roads_along(trip, runs.places_on(trip, StopSet(done))) }
+    invariant every done in 0..set {
+      has_roads_along(trip, route_specs.places_on(trip, StopSet(done)))
+    }
 
     places = route(trip, stops, StopSet(set))
     fares.push(fare(trip, roads, places))
   }
 
-  proof each_needed_road_is_on_a_run(trip)
+  proof each_needed_road_is_on_a_route(trip)
   fares
 }
 
 spec fn is_index_of(trip: Trip, roads: Map<(Name, Name), Road>) -> Bool {
-  every from: Name, to: Name { roads.get((from, to)) == runs.listed_road(trip, from, to) }
+  every from: Name, to: Name {
+    roads.get((from, to)) == route_specs.listed_road(trip, from, to)
+  }
 }
 
 fn roads_by_ends(trip: Trip) -> Map<(Name, Name), Road> {
@@ -243,8 +248,8 @@ fn cheapest(direct: [Fare], needed: StopSet) -> Fare {
   best
 }
 
-// Returns the places on the run that makes only the chosen stops. None comes twice in a row. With
-// no stop there's nobody to take, so there's no run.
+// Returns the places on the route that makes only the chosen stops. None comes twice in a row. With
+// no stop there's nobody to take, so there's no route.
 fn route(trip: Trip, stops: [Name], chosen: StopSet) -> List<Name> {
   proved require stops.size <= groups.max_members
   claim never panics
@@ -286,8 +291,8 @@ fn fare(trip: Trip, roads: Map<(Name, Name), Road>, places: [Name]) -> Fare fail
   var distance: Length = 0, tolls: Money = 0
   for leg in 1..places.size {
     invariant if is_index_of(trip, roads) and places.size > 0 {
-      distance.units == runs.distance_along(trip, places[..leg])
-        and tolls.units == runs.tolls_along(trip, places[..leg])
+      distance.units == route_specs.distance_along(trip, places[..leg])
+        and tolls.units == route_specs.tolls_along(trip, places[..leg])
     }
 
     invariant 0 <= distance.units <= (leg - 1) * 100_000_000

@@ -20,7 +20,7 @@ test "a stop with no riders is skipped, and needs no roads" {
   expect prices(trip) == [0, 300, 300, 300, 0, 300, 300, 300]
 }
 
-test "with no riders there's no run" {
+test "with no riders there's no route" {
   trip = Trip { ..village(), families: [family("Ito", "Elm", 0)], roads: [] }
   expect driven(trip) == []
   expect fares_by_group(trip).all(fare => fare == no_drive)
@@ -53,10 +53,10 @@ test "the running cost is rounded once, and half a cent goes up" {
   var trip = village()
   trip.running_costs.per_distance = 0.0025
 
-  // The whole run's legs cost 2, 1.5 and 1 cents.
+  // The whole route's legs cost 2, 1.5 and 1 cents.
   expect prices(trip) == [0, 2, 2, 2, 5, 5, 5, 5]
   trip.running_costs.per_distance = 0.0007
 
-  // The direct run costs 0.42 of a cent, and the whole run costs 1.26 cents.
+  // The direct route costs 0.42 of a cent, and the whole route costs 1.26 cents.
   expect prices(trip) == [0, 0, 0, 0, 1, 1, 1, 1]
 }

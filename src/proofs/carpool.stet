@@ -64,8 +64,8 @@ internal proof fn only_one_split(prices: Prices, paid: SpareCents, a: [Int], b: 
   }
 }
 
-proof fn whole_run_leaves_nobody_behind(trip: Trip) {
-  spec route = runs.places_via(trip, runs.pickups(trip))
+proof fn whole_route_leaves_nobody_behind(trip: Trip) {
+  spec route = route_specs.places_via(trip, route_specs.pickups(trip))
   claim if trip.is_sound() {
     every family in trip.families {
       if family.riders > 0 { route.has(family.stop) and route.has(trip.school) }

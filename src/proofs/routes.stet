@@ -42,8 +42,9 @@ proof fn all_are_chosen(stops: [Name], set: StopSet) {
 }
 
 spec fn are_direct_fares(trip: Trip, direct: [Fare]) -> Bool {
-  direct.size == groups.count
-    and every set: StopSet { is_fare_along(trip, runs.places_on(trip, set), direct[set]) }
+  direct.size == groups.count and every set: StopSet {
+    is_fare_along(trip, route_specs.places_on(trip, set), direct[set])
+  }
 }
 
 spec fn are_homes(trip: Trip, homes: [StopSet]) -> Bool {
@@ -87,7 +88,7 @@ proof fn serves_if_it_makes_the_needed_stops(
   group: Group,
 ) {
   require trip.is_sound(), are_homes(trip, homes)
-  claim runs.serves(trip, set, group) == groups.includes(set, stops_needed(homes, group))
+  claim route_specs.serves(trip, set, group) == groups.includes(set, stops_needed(homes, group))
 
   pickups_fit_a_set(trip)
   chosen_by_position(pickups(trip), set)
@@ -101,9 +102,9 @@ proof fn serves_if_it_makes_the_needed_stops(
 
 proof fn only_riders_need_stops(trip: Trip, homes: [StopSet], group: Group) {
   require are_homes(trip, homes)
-  claim runs.has_riders(trip, group) == (stops_needed(homes, group) != groups.nobody)
+  claim route_specs.has_riders(trip, group) == (stops_needed(homes, group) != groups.nobody)
 
-  if not runs.has_riders(trip, group) {
+  if not route_specs.has_riders(trip, group) {
     groups.same_members(stops_needed(homes, group), groups.nobody)
   }
 }
@@ -115,13 +116,13 @@ proof fn cheapest_is_best(trip: Trip, direct: [Fare], homes: [StopSet], group: G
 
   only_riders_need_stops(trip, homes, group)
   prove every set: StopSet {
-    runs.serves(trip, set, group) == groups.includes(set, stops_needed(homes, group))
+    route_specs.serves(trip, set, group) == groups.includes(set, stops_needed(homes, group))
   } by {
     serves_if_it_makes_the_needed_stops(trip, homes, set, group)
   }
 }
 
-proof fn everyone_takes_the_whole_run(trip: Trip, fare: Fare) {
+proof fn everyone_takes_the_whole_route(trip: Trip, fare: Fare) {
   claim if trip.is_sound() and is_fare_of(trip, groups.everyone, fare) {
     is_fare_along(trip, places_via(trip, pickups(trip)), fare)
   }
@@ -130,7 +131,7 @@ proof fn everyone_takes_the_whole_run(trip: Trip, fare: Fare) {
     pickups_fit_a_set(trip)
 
     prove every set: StopSet {
-      if runs.serves(trip, set, groups.everyone) {
+      if route_specs.serves(trip, set, groups.everyone) {
         chosen_stops(pickups(trip), set) == pickups(trip)
       }
     } by {
@@ -142,7 +143,7 @@ proof fn everyone_takes_the_whole_run(trip: Trip, fare: Fare) {
 }
 
 spec fn is_joined(trip: Trip, from: Name, to: Name) -> Bool {
-  from == to or runs.road_taken(trip, from, to) is not none
+  from == to or route_specs.road_taken(trip, from, to) is not none
 }
 
 spec fn has_roads_along(trip: Trip, places: [Name]) -> Bool {
@@ -177,7 +178,7 @@ proof fn pair_has_its_roads(trip: Trip, first: Member, second: Member) {
   spec stops = pickups(trip)
 
   require first <= second < stops.size,
-    has_roads_along(trip, runs.places_on(trip, pair(first, second)))
+    has_roads_along(trip, route_specs.places_on(trip, pair(first, second)))
 
   claim is_joined(trip, trip.start, stops[first])
     and is_joined(trip, stops[first], stops[second])
@@ -192,10 +193,11 @@ proof fn pair_has_its_roads(trip: Trip, first: Member, second: Member) {
   prove is_joined(trip, places[0], places[1]) and is_joined(trip, places[1], places[2])
 }
 
-// Every road that's asked for is on a run that makes one stop or two.
-proof fn each_needed_road_is_on_a_run(trip: Trip) {
-  require trip.is_sound(), every set: StopSet { has_roads_along(trip, runs.places_on(trip, set)) }
-  claim runs.has_needed_roads(trip)
+// Every road that's asked for is on a route that makes one stop or two.
+proof fn each_needed_road_is_on_a_route(trip: Trip) {
+  require trip.is_sound(),
+    every set: StopSet { has_roads_along(trip, route_specs.places_on(trip, set)) }
+  claim route_specs.has_needed_roads(trip)
 
   stops = pickups(trip)
   pickups_fit_a_set(trip)
@@ -218,12 +220,12 @@ proof fn each_needed_road_is_on_a_run(trip: Trip) {
 
 proof fn same_roads_same_costs(trip: Trip, other: Trip, places: [Name]) {
   require every leg in 1..places.size {
-    runs.road_taken(trip, places[leg - 1], places[leg])
-      == runs.road_taken(other, places[leg - 1], places[leg])
+    route_specs.road_taken(trip, places[leg - 1], places[leg])
+      == route_specs.road_taken(other, places[leg - 1], places[leg])
   }
 
-  claim runs.distance_along(trip, places) == runs.distance_along(other, places)
-  claim runs.tolls_along(trip, places) == runs.tolls_along(other, places)
+  claim route_specs.distance_along(trip, places) == route_specs.distance_along(other, places)
+  claim route_specs.tolls_along(trip, places) == route_specs.tolls_along(other, places)
 
   if places.size > 1 {
     same_roads_same_costs(trip, other, places[..places.size - 1])
@@ -254,8 +256,8 @@ proof fn staying_put_adds_no_leg(trip: Trip, stops: [Name], places: [Name]) {
   }
 }
 
-proof fn runs_take_needed_roads(trip: Trip, set: StopSet) {
-  spec places = runs.places_on(trip, set)
+proof fn routes_take_needed_roads(trip: Trip, set: StopSet) {
+  spec places = route_specs.places_on(trip, set)
   claim every leg in 1..places.size { places[leg - 1] != places[leg] }
   claim has_only_legs(trip, pickups(trip), places)
 
@@ -278,37 +280,42 @@ pub proof fn undriven_roads_change_no_fare(
   a: Fare,
   b: Fare,
 ) {
-  require runs.differ_in_undriven_roads(trip, other),
+  require route_specs.differ_in_undriven_roads(trip, other),
     is_fare_of(trip, group, a),
     is_fare_of(other, group, b)
   claim a == b
 
   prove every set: StopSet {
-    places = runs.places_on(trip, set)
-    runs.distance_along(trip, places) == runs.distance_along(other, places)
-      and runs.tolls_along(trip, places) == runs.tolls_along(other, places)
-      and runs.price_along(trip, places) == runs.price_along(other, places)
+    places = route_specs.places_on(trip, set)
+    route_specs.distance_along(trip, places) == route_specs.distance_along(other, places)
+      and route_specs.tolls_along(trip, places) == route_specs.tolls_along(other, places)
+      and route_specs.price_along(trip, places) == route_specs.price_along(other, places)
   } by {
-    runs_take_needed_roads(trip, set)
-    same_roads_same_costs(trip, other, runs.places_on(trip, set))
+    routes_take_needed_roads(trip, set)
+    same_roads_same_costs(trip, other, route_specs.places_on(trip, set))
   }
 
-  // Ties are settled the same way, so both trips have the same best run.
+  // Ties are settled the same way, so both trips have the same best route.
   prove every set: StopSet, rival: StopSet {
-    if runs.is_best_run(trip, set, group) and runs.is_best_run(other, rival, group) { set == rival }
+    if route_specs.is_best_route(trip, set, group)
+        and route_specs.is_best_route(other, rival, group) {
+      set == rival
+    }
   }
 }
 
-pub proof fn free_roads_make_free_runs(trip: Trip, group: Group, fare: Fare) {
+pub proof fn free_roads_make_free_routes(trip: Trip, group: Group, fare: Fare) {
   require is_fare_of(trip, group, fare), every road in trip.roads { road.toll == 0 }
   claim fare.tolls == 0
 
-  prove every set: StopSet { runs.tolls_along(trip, runs.places_on(trip, set)) == 0 } by {
-    no_tolls_along(trip, runs.places_on(trip, set))
+  prove every set: StopSet {
+    route_specs.tolls_along(trip, route_specs.places_on(trip, set)) == 0
+  } by {
+    no_tolls_along(trip, route_specs.places_on(trip, set))
   }
 }
 
 proof fn no_tolls_along(trip: Trip, places: [Name]) {
   require every road in trip.roads { road.toll == 0 }
-  claim runs.tolls_along(trip, places) == 0
+  claim route_specs.tolls_along(trip, places) == 0
 }

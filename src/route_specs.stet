@@ -1,4 +1,4 @@
-// Says what a run is and what it costs, in the terms that the claims use. These definitions are
+// Says what a route is and what it costs, in the terms that the claims use. These definitions are
 // never built, and call none of the code that finds routes, so a slip there can't change them too.
 import ./groups { Group, Member }
 import ../trips { Name, Road, Trip }
@@ -10,7 +10,7 @@ pub spec fn pickups(trip: Trip) -> [Name] {
   )
 }
 
-// The places on a run that makes just these stops.
+// The places on a route that makes just these stops.
 pub spec fn places_via(trip: Trip, stops: [Name]) -> [Name] {
   if stops.size == 0 { return [] }
   to_school = [trip.start] + stops + [trip.school]
@@ -29,7 +29,7 @@ pub spec fn chosen_stops(stops: [Name], set: Group) -> [Name] {
   }
 }
 
-// The places on the run that makes a set of the pickups.
+// The places on the route that makes a set of the pickups.
 pub spec fn places_on(trip: Trip, set: Group) -> [Name] {
   places_via(trip, chosen_stops(pickups(trip), set))
 }
@@ -77,7 +77,7 @@ pub spec fn has_riders(trip: Trip, group: Group) -> Bool {
   any member in 0..groups.max_members { groups.has(group, member) and rides(trip, member) }
 }
 
-// Whether the run that makes a set of the pickups leaves none of a group's riders behind.
+// Whether the route that makes a set of the pickups leaves none of a group's riders behind.
 pub spec fn serves(trip: Trip, set: Group, group: Group) -> Bool {
   every member in 0..groups.max_members {
     if groups.has(group, member) and rides(trip, member) {
@@ -86,9 +86,9 @@ pub spec fn serves(trip: Trip, set: Group, group: Group) -> Bool {
   }
 }
 
-// Whether it's the cheapest run that serves the group. A tie goes to the lower set, which is the
-// one that skips the last stop at which they differ. So the direct run wins any tie that it's in.
-pub spec fn is_best_run(trip: Trip, set: Group, group: Group) -> Bool {
+// Whether it's the cheapest route that serves the group. A tie goes to the lower set, which is the
+// one that skips the last stop at which they differ. So the direct route wins any tie that it's in.
+pub spec fn is_best_route(trip: Trip, set: Group, group: Group) -> Bool {
   price = price_along(trip, places_on(trip, set))
   serves(trip, set, group) and every other: Group {
     other_price = price_along(trip, places_on(trip, other))
@@ -98,7 +98,7 @@ pub spec fn is_best_run(trip: Trip, set: Group, group: Group) -> Bool {
   }
 }
 
-// Whether a run that makes one or more of these stops can go straight from one place to the other.
+// Whether a route through one or more of these stops can go straight from one place to the other.
 pub spec fn is_leg(trip: Trip, stops: [Text], from: Text, to: Text) -> Bool {
   is_to_a_later_stop = any i, stop in stops { stop == to and stops[..i].has(from) }
   (from == trip.start and stops.has(to))

@@ -40,7 +40,7 @@ pub data Share {
 pub Settlement is Json
 
 // How many spare cents each family has paid for distance and tolls together, and for parking. Any
-// places beyond the last family are unused.
+// counts after the last family's are the fillers', and are unused.
 pub type SpareCents = List<Size> where it.size == groups.max_members
 internal const no_spare_cents: SpareCents = [0, 0, 0, 0, 0, 0, 0, 0]
 
@@ -300,11 +300,12 @@ internal fn settle_after(trip: Trip, paid: SpareCents) -> (Settlement, SpareCent
   spec prices = fares.map(fare => fare.price)
   prove every member: Member { shapley.saves_nothing(prices, member) }
   prove every member: Member {
-    route_specs.rides(trip, member) or shapley.adds_nothing(prices, member)
+    route_specs.is_riding(trip, member) or shapley.adds_nothing(prices, member)
   }
 
   prove every member: Member {
-    route_specs.rides(trip, member) or shapley.adds_nothing(fares.map(fare => fare.tolls), member)
+    route_specs.is_riding(trip, member)
+      or shapley.adds_nothing(fares.map(fare => fare.tolls), member)
   }
 
   prove every a: Member, b: Member {
@@ -344,13 +345,13 @@ internal fn settle_after(trip: Trip, paid: SpareCents) -> (Settlement, SpareCent
   }
 
   proof all_but_one_are_due(shares, driver)
-  proof spare_members_are_left_out(
+  proof fillers_are_left_out(
     prices,
     paid,
     fare_cents,
     shares.map(share => share.for_distance.units + share.for_tolls.units),
   )
-  proof spare_members_are_left_out(
+  proof fillers_are_left_out(
     fares.map(fare => fare.tolls),
     paid,
     toll_cents,

@@ -172,7 +172,7 @@ test "neighbors stay within a cent when both the fare and the parking need round
   expect parking_items(trip) == [0.33, 0.34, 0.33] and totals(trip) == [0.67, 0.67, 0.66]
 }
 
-test "a family with no such neighbor can pay both cents, and both are counted" {
+test "a family with no neighbor can pay both cents, and both are counted" {
   (settlement, spare_cents) = settle_after(Trip { ..toll_village(), parking: 1 }, no_spare_cents)
   expect settlement.shares.map(share => share.total) == [1.68, 1.66, 7.66]
   expect spare_cents == [2, 0, 0, 0, 0, 0, 0, 0]

@@ -89,7 +89,7 @@ spec fn are_twins(term: Term, a: Family, b: Family) -> Bool {
 }
 
 // What a family's shares of some runs come to before extras, in cents.
-spec fn rides(runs: [SettledRun], member: Int) -> Int {
+spec fn total_ride_cents(runs: [SettledRun], member: Int) -> Int {
   runs.sum(run => if run.settlement.value.shares.get(member) is some(share) {
     ride_cents(share)
   } else {
@@ -157,7 +157,9 @@ pub fn settle(term: Term) -> Ledger fails Problem {
   claim if succeeds {
     every i, a in term.families {
       every j, b in term.families {
-        if are_twins(term, a, b) { rides(result.runs, i) - rides(result.runs, j) <= 1 }
+        if are_twins(term, a, b) {
+          total_ride_cents(result.runs, i) - total_ride_cents(result.runs, j) <= 1
+        }
       }
     }
   }
@@ -207,7 +209,9 @@ fn settle_runs(term: Term) -> List<SettledRun> fails Problem {
   }
 
   claim if succeeds {
-    every run in result { is_paid_in_full(term, run) and lists_each_family(term, run) }
+    every run in result {
+      is_shared_in_full(term, run) and lists_each_family(term, run)
+    }
   }
 
   claim if succeeds {
@@ -224,7 +228,7 @@ fn settle_runs(term: Term) -> List<SettledRun> fails Problem {
       is_settled_as_trip(term, term.runs[done], paid_before(runs, done), settled)
     }
 
-    invariant every settled in runs { is_paid_in_full(term, settled) }
+    invariant every settled in runs { is_shared_in_full(term, settled) }
     invariant every settled in runs { lists_each_family(term, settled) }
     invariant every settled in runs { is_measured_as_driven(term, settled.settlement.value) }
     invariant every count in paid_before(runs, at) { count <= 2 * at }
@@ -242,7 +246,7 @@ fn settle_run(term: Term, run: Run, roads: [Road], paid: SpareCents) -> SettledR
   proved require every count in paid { count < 2 * term.runs.size }
   claim never panics
   claim if succeeds {
-    is_settled_as_trip(term, run, paid, result) and is_paid_in_full(term, result)
+    is_settled_as_trip(term, run, paid, result) and is_shared_in_full(term, result)
   }
 
   claim if succeeds {
@@ -287,7 +291,7 @@ fn settle_run(term: Term, run: Run, roads: [Road], paid: SpareCents) -> SettledR
 }
 
 fn check_total(term: Term, runs: [SettledRun]) fails Problem {
-  proved require runs.size == term.runs.size, every run in runs { is_paid_in_full(term, run) }
+  proved require runs.size == term.runs.size, every run in runs { is_shared_in_full(term, run) }
   claim never panics
   claim succeeds == is_within_limit(runs, term.payments)
 
@@ -310,7 +314,7 @@ fn check_total(term: Term, runs: [SettledRun]) fails Problem {
 
 fn balance(term: Term, runs: [SettledRun], member: Int) -> Balance {
   proved require 0 <= member < term.families.size, is_within_limit(runs, term.payments)
-  proved require every run in runs { is_paid_in_full(term, run) }
+  proved require every run in runs { is_shared_in_full(term, run) }
   claim never panics
   claim result.family == term.families[member].name
     and is_balance_of(member, runs, term.payments, result)
@@ -319,7 +323,7 @@ fn balance(term: Term, runs: [SettledRun], member: Int) -> Balance {
   family = term.families[member].name
   proof totals_stay_within_limit(term, runs, member, family)
   shares = runs.sum(run => run.settlement.value.shares[member].total)
-  drove = runs.sum(run => run.paid_by(family))
+  drove = runs.sum(run => run.cost_if_driven_by(family))
   sent =
     term.payments.sum(payment => if payment.from == family { Money(payment.amount) } else { 0 })
   received =
@@ -327,7 +331,7 @@ fn balance(term: Term, runs: [SettledRun], member: Int) -> Balance {
   Balance { family, shares, drove, sent, received, balance: drove + sent - shares - received }
 }
 
-internal fn SettledRun.paid_by(self, family: Str) -> Money {
+internal fn SettledRun.cost_if_driven_by(self, family: Str) -> Money {
   if @settlement.value.driver == family { @settlement.value.cost } else { 0 }
 }
 

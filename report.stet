@@ -76,7 +76,7 @@ fn runs_table(ledger: Ledger, member: Int) -> Text {
   for run in ledger.runs {
     if run.riders[member] > 0 or run.settlement.value.driver == balance.family {
       share = run.settlement.value.shares[member].total
-      rows.push(["  {run.label}", share.text(), run.paid_by(balance.family).text()])
+      rows.push(["  {run.label}", share.text(), run.cost_if_driven_by(balance.family).text()])
     }
   }
 

@@ -116,7 +116,7 @@ fn totals_fit(each: Balance, member: Int, runs: [SettledRun], payments: [Payment
     == (is_balance_of(member, runs, payments, each) and -max_total <= each.balance <= max_total)
 
   shares = runs.sum(run => cents(run.settlement.value.shares[member].total))
-  drove = runs.sum(run => cents(run.paid_by(each.family)))
+  drove = runs.sum(run => cents(run.cost_if_driven_by(each.family)))
   sent = payments.sum(made => if made.from == each.family { cents(made.amount) } else { 0 })
   received = payments.sum(made => if made.to == each.family { cents(made.amount) } else { 0 })
   cents(each.shares) == shares

@@ -231,7 +231,7 @@ fn model_parts(trip: Trip, edit paid: List<Int>, price: fn([Family]) -> Int) -> 
 
 // The families in the car line up by the spare cents that they've paid on `earlier` runs, and then
 // as they're listed. Each odd cent goes to the first in line who can pay it and stay within a cent
-// of every neighbor with as many riders, and that family leaves the line.
+// of every neighbor, and that family leaves the line.
 fn model_parking(trip: Trip, fares: [Money], earlier: [Int], edit paid: List<Int>) -> List<Money> {
   var line = List.filled_by(trip.families.size, i => i).filter(i => trip.families[i].riders > 0)
   line.sort_by(i => (earlier[i], i))
@@ -328,15 +328,15 @@ test "the tolls on the bills add up to those on the road that was driven" (seed:
 test "nobody is treated unfairly" (seed: u64) {
   trip = generated_trip(seed)
   settlement = settle(trip)
-  rides = settlement.shares.map(share => share.total - share.extras.sum(extra => extra.cost))
+  ride_costs = settlement.shares.map(share => share.total - share.extras.sum(extra => extra.cost))
   for i, payer in trip.families {
     total = settlement.shares[i].total
-    expect 0 <= rides[i] and total <= settlement.cost
+    expect 0 <= ride_costs[i] and total <= settlement.cost
     if payer.riders == 0 { expect total == 0 }
     if payer.name == trip.driver { expect settlement.due_to_driver == settlement.cost - total }
     for j, other in trip.families {
       if other.stop == payer.stop and other.riders == payer.riders {
-        expect rides[i] - rides[j] <= 0.01
+        expect ride_costs[i] - ride_costs[j] <= 0.01
       }
     }
   }
@@ -378,9 +378,11 @@ test "odd cents go to those listed first, unless that sets neighbors two cents a
     in_order[i] = Money.units((trip.parking.units - turn).ceil_div(in_car.size))
   }
 
-  rides =
+  ride_costs =
     List.filled_by(shares.size, i => shares[i].for_distance + shares[i].for_tolls + in_order[i])
-  clash = in_car.any(i => in_car.any(j => are_neighbors(trip, i, j) and rides[i] - rides[j] > 0.01))
+  clash = in_car.any(
+    i => in_car.any(j => are_neighbors(trip, i, j) and ride_costs[i] - ride_costs[j] > 0.01)
+  )
   expect (shares.map(share => share.for_parking) != in_order) == clash
 }
 

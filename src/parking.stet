@@ -93,7 +93,7 @@ pub fn split(
 }
 
 // A family can't take the next odd cent if it isn't in the car, if it has one already, or if that
-// would put it two cents ahead of a neighbor with as many riders.
+// would put it two cents ahead of a neighbor.
 fn is_passed_over(families: [Family], spare: [Size], odd: [Size], member: Int) -> Bool {
   proved require 0 <= member < families.size, families.size <= spare.size, families.size <= odd.size
   proved require every count in odd { count <= 1 }

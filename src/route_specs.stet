@@ -65,22 +65,22 @@ pub spec fn price_along(trip: Trip, places: [Name]) -> Int {
   (running + 50_000) / 100_000 + tolls_along(trip, places)
 }
 
-pub spec fn rides(trip: Trip, member: Member) -> Bool {
+pub spec fn is_riding(trip: Trip, member: Member) -> Bool {
   member < trip.families.size and trip.families[member].riders > 0
 }
 
 pub spec fn ride_from_one_stop(trip: Trip, a: Member, b: Member) -> Bool {
-  rides(trip, a) and rides(trip, b) and trip.families[a].stop == trip.families[b].stop
+  is_riding(trip, a) and is_riding(trip, b) and trip.families[a].stop == trip.families[b].stop
 }
 
 pub spec fn has_riders(trip: Trip, group: Group) -> Bool {
-  any member in 0..groups.max_members { groups.has(group, member) and rides(trip, member) }
+  any member in 0..groups.max_members { groups.has(group, member) and is_riding(trip, member) }
 }
 
 // Whether the route that makes a set of the pickups leaves none of a group's riders behind.
 pub spec fn serves(trip: Trip, set: Group, group: Group) -> Bool {
   every member in 0..groups.max_members {
-    if groups.has(group, member) and rides(trip, member) {
+    if groups.has(group, member) and is_riding(trip, member) {
       chosen_stops(pickups(trip), set).has(trip.families[member].stop)
     }
   }

@@ -1,7 +1,7 @@
 // Prices the route for every group of families. The trip has to have passed its `check`.
 import ./groups { Group, Member }
 import ./route_specs {
-  chosen_stops, is_leg, lacks_needed_road, pickups, places_via, ride_from_one_stop, rides,
+  chosen_stops, is_leg, lacks_needed_road, pickups, places_via, ride_from_one_stop, is_riding,
 }
 import ./shapley { Price }
 import ../trips { Length, Money, Name, Problem, Road, Trip }
@@ -77,11 +77,11 @@ pub fn fares_by_group(trip: Trip) -> List<Fare> fails Problem {
   claim if succeeds {
     every group: Group, member: Member {
       result[groups.minus(group, member)].price <= result[group].price
-        and (rides(trip, member) or result[groups.minus(group, member)] == result[group])
+        and (is_riding(trip, member) or result[groups.minus(group, member)] == result[group])
     }
   }
 
-  // It makes no difference which of two neighbors rides.
+  // It makes no difference which of two families at one stop rides.
   claim if succeeds {
     every group: Group, a: Member, b: Member {
       if ride_from_one_stop(trip, a, b) and groups.has(group, a) and groups.has(group, b) {
@@ -93,11 +93,11 @@ pub fn fares_by_group(trip: Trip) -> List<Fare> fails Problem {
   stops = stops_with_riders(trip)
   proof pickups_fit_a_set(trip)
   direct = direct_fares(trip, stops)
-  homes = List.filled_by(groups.max_members, member => home(trip, stops, member))
-  prove are_homes(trip, homes)
-  fares = cheapest_by_group(direct, homes)
+  own_stops = List.filled_by(groups.max_members, member => own_stop(trip, stops, member))
+  prove are_own_stops(trip, own_stops)
+  fares = cheapest_by_group(direct, own_stops)
   prove every group: Group { is_fare_of(trip, group, fares[group]) } by {
-    cheapest_is_best(trip, direct, homes, group, fares[group])
+    cheapest_is_best(trip, direct, own_stops, group, fares[group])
   }
 
   proof everyone_takes_the_whole_route(trip, fares[groups.everyone])
@@ -150,34 +150,35 @@ fn roads_by_ends(trip: Trip) -> Map<(Name, Name), Road> {
   Map.of(trip.roads, road => ((road.from, road.to), road))
 }
 
-fn cheapest_by_group(direct: [Fare], homes: [StopSet]) -> List<Fare> {
-  require direct.size == groups.count, homes.size == groups.max_members
+fn cheapest_by_group(direct: [Fare], own_stops: [StopSet]) -> List<Fare> {
+  require direct.size == groups.count, own_stops.size == groups.max_members
   claim result.size == groups.count and result[groups.nobody] == no_drive
   claim every group: Group {
-    is_cheapest(direct, stops_needed(homes, group), result[group])
+    is_cheapest(direct, stops_needed(own_stops, group), result[group])
   }
 
   claim every group: Group, member: Member {
     result[groups.minus(group, member)].price <= result[group].price
-      and (homes[member] != groups.nobody or result[groups.minus(group, member)] == result[group])
+      and (own_stops[member] != groups.nobody
+        or result[groups.minus(group, member)] == result[group])
   } by {
-    leaving_adds_no_stop(homes, group, member)
+    leaving_adds_no_stop(own_stops, group, member)
     fewer_stops_cost_no_more(
       direct,
-      stops_needed(homes, group),
-      stops_needed(homes, groups.minus(group, member)),
+      stops_needed(own_stops, group),
+      stops_needed(own_stops, groups.minus(group, member)),
     )
   }
 
   claim every group: Group, a: Member, b: Member {
-    if homes[a] == homes[b] and groups.has(group, a) and groups.has(group, b) {
+    if own_stops[a] == own_stops[b] and groups.has(group, a) and groups.has(group, b) {
       result[groups.minus(group, a)] == result[groups.minus(group, b)]
     }
   } by {
-    neighbors_need_the_same_stops(homes, group, a, b)
+    either_of_two_at_a_stop_will_do(own_stops, group, a, b)
   }
 
-  List.filled_by(groups.count, group => cheapest(direct, stops_needed(homes, Group(group))))
+  List.filled_by(groups.count, group => cheapest(direct, stops_needed(own_stops, Group(group))))
 }
 
 fn stops_with_riders(trip: Trip) -> List<Name> {
@@ -187,7 +188,7 @@ fn stops_with_riders(trip: Trip) -> List<Name> {
 }
 
 // Returns the stop that a member needs, as a set, which is empty if they have nobody in the car.
-fn home(trip: Trip, stops: [Name], member: Member) -> StopSet {
+fn own_stop(trip: Trip, stops: [Name], member: Member) -> StopSet {
   proved require trip.is_sound(), stops == pickups(trip), stops.size <= groups.max_members
   claim never panics
 
@@ -197,17 +198,17 @@ fn home(trip: Trip, stops: [Name], member: Member) -> StopSet {
   groups.plus(groups.nobody, position)
 }
 
-fn stops_needed(homes: [StopSet], group: Group) -> StopSet {
-  require homes.size == groups.max_members
+fn stops_needed(own_stops: [StopSet], group: Group) -> StopSet {
+  require own_stops.size == groups.max_members
   claim every stop: Member {
     groups.has(result, stop) == any member in 0..groups.max_members {
-      groups.has(group, member) and groups.has(homes[member], stop)
+      groups.has(group, member) and groups.has(own_stops[member], stop)
     }
   }
 
   var needed = groups.nobody
   for member in 0..groups.max_members {
-    if groups.has(group, member) { needed = groups.union(needed, homes[member]) }
+    if groups.has(group, member) { needed = groups.union(needed, own_stops[member]) }
   }
 
   needed

@@ -1,6 +1,7 @@
 // Shapley values: what each member adds to the price, averaged over every order in which the
 // members could join. There are always eight members, so that every average has the same divisor.
-// A spare member adds nothing to any price, and so doesn't change the others' values.
+// Any that only make up the eight are fillers. A filler adds nothing to any price, and so doesn't
+// change the others' values.
 import ./groups { Group, Member }
 
 part proofs/shapley

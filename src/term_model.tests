@@ -146,9 +146,9 @@ test "twins are never more than a cent apart, before extras" (seed: u64) {
   twin = term.families.find_where(family => family.name == "Twin") else return
   var gap: Money = 0
   for run in ledger.settle(term).runs {
-    rides =
+    ride_costs =
       run.settlement.value.shares.map(share => share.total - share.extras.sum(each => each.cost))
-    gap += rides[0] - rides[twin]
+    gap += ride_costs[0] - ride_costs[twin]
     expect gap.abs() <= 0.01
   }
 }

@@ -44,7 +44,7 @@ proof fn all_but_one_are_due(shares: [Share], driver: Int) {
     == shares.sum(share => share.total) - shares[driver].total
 }
 
-proof fn spare_members_are_left_out(prices: Prices, paid: SpareCents, cents: [Int], parts: [Int]) {
+proof fn fillers_are_left_out(prices: Prices, paid: SpareCents, cents: [Int], parts: [Int]) {
   require is_shapley_split(prices, paid, cents), parts.size <= cents.size
   require every i in 0..cents.size {
     cents[i] == if i < parts.size { parts[i] } else { 0 }

@@ -1,7 +1,7 @@
 part of ledger
 
 // Whether one of the families drove the run, and their shares cover its cost.
-spec fn is_paid_in_full(term: Term, run: SettledRun) -> Bool {
+spec fn is_shared_in_full(term: Term, run: SettledRun) -> Bool {
   settlement = run.settlement.value
   term.has_family(settlement.driver)
     and 0 <= settlement.cost <= max_total
@@ -31,7 +31,8 @@ spec fn twins_differ_by_spare_cents(term: Term, runs: [SettledRun]) -> Bool {
   every i, a in term.families {
     every j, b in term.families {
       if are_twins(term, a, b) {
-        rides(runs, i) - rides(runs, j) == paid[i] - paid[j] and paid[i] - paid[j] <= 1
+        total_ride_cents(runs, i) - total_ride_cents(runs, j) == paid[i] - paid[j]
+          and paid[i] - paid[j] <= 1
       }
     }
   }
@@ -62,7 +63,7 @@ proof fn divided_in_full<M: Exact, T: Exact>(
 
 // Each run's cost is one family's credit and is all shared out, and each payment has two sides.
 proof fn balances_add_up(term: Term, runs: [SettledRun], balances: [Balance]) {
-  require term.has_sound_names(), every run in runs { is_paid_in_full(term, run) }
+  require term.has_sound_names(), every run in runs { is_shared_in_full(term, run) }
   require balances.size == term.families.size
   require every i, each in balances {
     each.family == term.families[i].name and is_balance_of(i, runs, term.payments, each)
@@ -71,7 +72,7 @@ proof fn balances_add_up(term: Term, runs: [SettledRun], balances: [Balance]) {
   claim balances.sum(each => each.balance.units) == 0
 
   costs = runs.sum(run => run.settlement.value.cost.units)
-  paid = term.payments.sum(made => made.amount.units)
+  payments_total = term.payments.sum(made => made.amount.units)
   prove balances.sum(each => each.shares.units) == costs by {
     members = range_list(0, balances.size)
     divided_in_full(
@@ -98,7 +99,7 @@ proof fn balances_add_up(term: Term, runs: [SettledRun], balances: [Balance]) {
     )
   }
 
-  prove balances.sum(each => each.sent.units) == paid by {
+  prove balances.sum(each => each.sent.units) == payments_total by {
     prove every made in term.payments {
       balances.sum(each => sent_cents(made, each.family)) == made.amount.units
     } by {
@@ -113,7 +114,7 @@ proof fn balances_add_up(term: Term, runs: [SettledRun], balances: [Balance]) {
     )
   }
 
-  prove balances.sum(each => each.received.units) == paid by {
+  prove balances.sum(each => each.received.units) == payments_total by {
     prove every made in term.payments {
       balances.sum(each => received_cents(made, each.family)) == made.amount.units
     } by {
@@ -212,19 +213,19 @@ proof fn same_length_either_way(term: Term, trip: Trip, home: Bool, places: [Nam
 proof fn totals_stay_within_limit(term: Term, runs: [SettledRun], member: Int, family: Name) {
   spec payments = term.payments
 
-  require is_within_limit(runs, payments), every run in runs { is_paid_in_full(term, run) }
+  require is_within_limit(runs, payments), every run in runs { is_shared_in_full(term, run) }
 
   spec costs = runs.sum(run => run.settlement.value.cost.units)
-  spec paid = payments.sum(made => made.amount.units)
-  claim costs >= 0 and paid >= 0
+  spec payments_total = payments.sum(made => made.amount.units)
+  claim costs >= 0 and payments_total >= 0
   claim every n in 0..=runs.size {
     0 <= runs[..n].sum(run => share_cents(run, member)) <= costs
       and 0 <= runs[..n].sum(run => driven_cents(run, family)) <= costs
   }
 
   claim every n in 0..=payments.size {
-    0 <= payments[..n].sum(made => sent_cents(made, family)) <= paid
-      and 0 <= payments[..n].sum(made => received_cents(made, family)) <= paid
+    0 <= payments[..n].sum(made => sent_cents(made, family)) <= payments_total
+      and 0 <= payments[..n].sum(made => received_cents(made, family)) <= payments_total
   }
 
   parts_stay_within(runs, run => share_cents(run, member), run => run.settlement.value.cost.units)

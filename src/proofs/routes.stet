@@ -1,23 +1,24 @@
 part of routes
 
-proof fn leaving_adds_no_stop(homes: [StopSet], group: Group, member: Member) {
-  require homes.size == groups.max_members
+proof fn leaving_adds_no_stop(own_stops: [StopSet], group: Group, member: Member) {
+  require own_stops.size == groups.max_members
 
-  spec without = stops_needed(homes, groups.minus(group, member))
-  claim groups.includes(stops_needed(homes, group), without)
-  claim if homes[member] == groups.nobody { without == stops_needed(homes, group) }
+  spec without = stops_needed(own_stops, groups.minus(group, member))
+  claim groups.includes(stops_needed(own_stops, group), without)
+  claim if own_stops[member] == groups.nobody { without == stops_needed(own_stops, group) }
 }
 
-proof fn neighbors_need_the_same_stops(homes: [StopSet], group: Group, a: Member, b: Member) {
-  require homes.size == groups.max_members
-  claim if homes[a] == homes[b] and groups.has(group, a) and groups.has(group, b) {
-    stops_needed(homes, groups.minus(group, a)) == stops_needed(homes, groups.minus(group, b))
+proof fn either_of_two_at_a_stop_will_do(own_stops: [StopSet], group: Group, a: Member, b: Member) {
+  require own_stops.size == groups.max_members
+  claim if own_stops[a] == own_stops[b] and groups.has(group, a) and groups.has(group, b) {
+    stops_needed(own_stops, groups.minus(group, a))
+      == stops_needed(own_stops, groups.minus(group, b))
   }
 
-  if homes[a] == homes[b] and groups.has(group, a) and groups.has(group, b) {
+  if own_stops[a] == own_stops[b] and groups.has(group, a) and groups.has(group, b) {
     groups.same_members(
-      stops_needed(homes, groups.minus(group, a)),
-      stops_needed(homes, groups.minus(group, b)),
+      stops_needed(own_stops, groups.minus(group, a)),
+      stops_needed(own_stops, groups.minus(group, b)),
     )
   }
 }
@@ -47,15 +48,15 @@ spec fn are_direct_fares(trip: Trip, direct: [Fare]) -> Bool {
   }
 }
 
-spec fn are_homes(trip: Trip, homes: [StopSet]) -> Bool {
-  homes.size == groups.max_members and every member in 0..groups.max_members {
-    if rides(trip, member) {
+spec fn are_own_stops(trip: Trip, own_stops: [StopSet]) -> Bool {
+  own_stops.size == groups.max_members and every member in 0..groups.max_members {
+    if is_riding(trip, member) {
       any position in 0..min(pickups(trip).size, groups.max_members) {
         pickups(trip)[position] == trip.families[member].stop
-          and homes[member] == groups.plus(groups.nobody, position)
+          and own_stops[member] == groups.plus(groups.nobody, position)
       }
     } else {
-      homes[member] == groups.nobody
+      own_stops[member] == groups.nobody
     }
   }
 }
@@ -83,42 +84,48 @@ proof fn chosen_by_position(stops: [Name], set: StopSet) {
 
 proof fn serves_if_it_makes_the_needed_stops(
   trip: Trip,
-  homes: [StopSet],
+  own_stops: [StopSet],
   set: StopSet,
   group: Group,
 ) {
-  require trip.is_sound(), are_homes(trip, homes)
-  claim route_specs.serves(trip, set, group) == groups.includes(set, stops_needed(homes, group))
+  require trip.is_sound(), are_own_stops(trip, own_stops)
+  claim route_specs.serves(trip, set, group) == groups.includes(set, stops_needed(own_stops, group))
 
   pickups_fit_a_set(trip)
   chosen_by_position(pickups(trip), set)
   prove every member in 0..groups.max_members {
-    if rides(trip, member) {
+    if is_riding(trip, member) {
       chosen_stops(pickups(trip), set).has(trip.families[member].stop)
-        == groups.includes(set, homes[member])
+        == groups.includes(set, own_stops[member])
     }
   }
 }
 
-proof fn only_riders_need_stops(trip: Trip, homes: [StopSet], group: Group) {
-  require are_homes(trip, homes)
-  claim route_specs.has_riders(trip, group) == (stops_needed(homes, group) != groups.nobody)
+proof fn only_riders_need_stops(trip: Trip, own_stops: [StopSet], group: Group) {
+  require are_own_stops(trip, own_stops)
+  claim route_specs.has_riders(trip, group) == (stops_needed(own_stops, group) != groups.nobody)
 
   if not route_specs.has_riders(trip, group) {
-    groups.same_members(stops_needed(homes, group), groups.nobody)
+    groups.same_members(stops_needed(own_stops, group), groups.nobody)
   }
 }
 
-proof fn cheapest_is_best(trip: Trip, direct: [Fare], homes: [StopSet], group: Group, fare: Fare) {
-  require trip.is_sound(), are_direct_fares(trip, direct), are_homes(trip, homes)
-  require is_cheapest(direct, stops_needed(homes, group), fare)
+proof fn cheapest_is_best(
+  trip: Trip,
+  direct: [Fare],
+  own_stops: [StopSet],
+  group: Group,
+  fare: Fare,
+) {
+  require trip.is_sound(), are_direct_fares(trip, direct), are_own_stops(trip, own_stops)
+  require is_cheapest(direct, stops_needed(own_stops, group), fare)
   claim is_fare_of(trip, group, fare)
 
-  only_riders_need_stops(trip, homes, group)
+  only_riders_need_stops(trip, own_stops, group)
   prove every set: StopSet {
-    route_specs.serves(trip, set, group) == groups.includes(set, stops_needed(homes, group))
+    route_specs.serves(trip, set, group) == groups.includes(set, stops_needed(own_stops, group))
   } by {
-    serves_if_it_makes_the_needed_stops(trip, homes, set, group)
+    serves_if_it_makes_the_needed_stops(trip, own_stops, set, group)
   }
 }
 

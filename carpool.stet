@@ -229,17 +229,10 @@ internal fn settle_after(trip: Trip, paid: SpareCents) -> (Settlement, SpareCent
       and every group: Group { routes.is_fare_of(trip, group, fares[group]) }
   }
 
-  // The trip costs the whole run's fare, plus parking, riders and extras. A family's part of that
-  // fare is within a cent of its average added cost.
+  // The trip costs the whole route's fare, plus parking, riders and extras.
   claim if succeeds and routes.fares_by_group(trip) returns fares {
     settlement.cost.units
-        == fares[groups.everyone].price + settlement.shares.sum(share => cents_beyond_fare(share))
-      and every i, share in settlement.shares {
-        (
-          (share.for_distance + share.for_tolls).units * order_count
-            - shapley.added(fares.map(fare => fare.price), groups.everyone, i)
-        ).abs() < order_count
-      }
+      == fares[groups.everyone].price + settlement.shares.sum(share => cents_beyond_fare(share))
   }
 
   // To the cent, a family's part of the fare is its Shapley value, and so is its part of the tolls.

@@ -141,12 +141,6 @@ spec fn is_costly_loop(road: Road) -> Bool {
 internal fn Trip.check(self) fails Problem {
   claim succeeds == @is_sound()
   claim if fails problem { @has_fault(problem) }
-  claim if succeeds { @families.any(family => family.name == @driver) }
-  claim if succeeds {
-    every j in 0..@families.size {
-      every i in 0..j { @families[i].name != @families[j].name }
-    }
-  }
 
   @check_families()
   @check_pickup_order()

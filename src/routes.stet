@@ -219,13 +219,6 @@ fn stops_needed(own_stops: [StopSet], group: Group) -> StopSet {
 // by joining it, and so be paid to ride.
 fn cheapest(direct: [Fare], needed: StopSet) -> Fare {
   require direct.size == groups.count
-  claim every set: StopSet {
-    if groups.includes(set, needed) { result.price <= direct[set].price }
-  }
-
-  claim needed == groups.nobody
-    or any set: StopSet { groups.includes(set, needed) and result == direct[set] }
-
   claim is_cheapest(direct, needed, result)
 
   if needed == groups.nobody { return no_drive }

@@ -5,14 +5,14 @@ pub module
 
 import json { Json }
 import ./src/groups { Group, Member }
-import ./src/parking
+import ./src/parking { are_neighbors }
 import ./src/rounding
-import ./src/routes
+import ./src/routes { Fare }
 import ./src/route_specs
 import ./src/shapley { Prices, order_count }
 import ./trips { Extra, Family, Length, Money, Name, Problem, Trip }
 
-part src/proofs/carpool
+part src/carpool_specs, src/proofs/carpool
 
 pub data Settlement {
   driver: Name,
@@ -44,35 +44,6 @@ pub Settlement is Json
 pub type SpareCents = List<Size> where it.size == groups.max_members
 internal const no_spare_cents: SpareCents = [0, 0, 0, 0, 0, 0, 0, 0]
 
-// What a family pays apart from its extras, in cents.
-internal spec fn ride_cents(share: Share) -> Int {
-  share.for_distance.units
-    + share.for_tolls.units
-    + share.for_parking.units
-    + share.for_riders.units
-}
-
-spec fn cents_beyond_fare(share: Share) -> Int {
-  share.for_parking.units + share.for_riders.units + share.extras.sum(extra => extra.cost).units
-}
-
-// Whether `parts` are the first members' Shapley values in whole cents. Only one list of each size
-// can be: it adds up to the whole price, each part is less than a cent from its exact value, and
-// the spare cents go to those who come first.
-spec fn is_shapley_split(prices: Prices, paid: SpareCents, parts: [Int]) -> Bool {
-  opaque
-
-  parts.sum() == prices[groups.everyone] and every i in 0..parts.size {
-    exact_i = shapley.added(prices, groups.everyone, i)
-    (parts[i] * order_count - exact_i).abs() < order_count and every j in 0..parts.size {
-      exact_j = shapley.added(prices, groups.everyone, j)
-      if parts[i] * order_count > exact_i and parts[j] * order_count <= exact_j {
-        rounding.comes_first(paid, i, exact_i, j, exact_j)
-      }
-    }
-  }
-}
-
 pub fn settle(trip: Trip) -> Settlement fails Problem {
   // A single trip is one with no runs before it, so it keeps every rule on `settle_after`.
   claim never panics
@@ -93,192 +64,82 @@ internal fn settle_after(trip: Trip, paid: SpareCents) -> (Settlement, SpareCent
   spec settlement = result.0
   spec spare_cents = result.1
 
-  // No trip crashes it, even one with the largest numbers.
+  // Refusals. A trip is settled just when its parts agree and it has every road that's needed. A
+  // refusal names a fault that it really has, or else a needed road that it lacks.
   claim never panics
-
-  // A trip is settled just when its parts agree and it has every road that's needed.
   claim succeeds == (trip.is_sound() and route_specs.has_needed_roads(trip))
-
-  // If its parts don't agree, the refusal names a fault that it really has.
   claim if fails problem and not trip.is_sound() { trip.has_fault(problem) }
-
-  // A trip whose parts agree is refused only for want of a road that's needed, which it names.
-  claim if fails problem and trip.check() succeeds {
+  claim if fails problem and trip.is_sound() {
     problem is :missing_road(from, to) and route_specs.lacks_needed_road(trip, from, to)
   }
 
-  // Each family has a bill, whose items add up, and which charges only its own riders and extras.
+  // The route. It makes the stops that have riders, in the pickup order, and gets them to school.
   claim if succeeds {
-    settlement.shares.size == trip.families.size and every i, share in settlement.shares {
-      share.family == trip.families[i].name
-        and share.for_riders == trip.running_costs.per_rider * trip.families[i].riders
-        and share.extras == (if trip.families[i].riders > 0 { trip.families[i].extras } else { [] })
-        and share.total.units == ride_cents(share) + share.extras.sum(extra => extra.cost).units
-    }
+    settlement.route == route_specs.places_via(trip, route_specs.pickups(trip))
   }
 
-  // A family's extras are waived just when it has nobody in the car.
-  claim if succeeds {
-    every i, share in settlement.shares {
-      share.waived_extras == if trip.families[i].riders == 0 { trip.families[i].extras } else { [] }
-    }
-  }
-
-  // The route makes the stops that have riders, in the pickup order.
-  claim if succeeds {
-    settlement.driver == trip.driver
-      and settlement.route == route_specs.places_via(trip, route_specs.pickups(trip))
-  }
-
-  // No child is left behind, and everyone gets to school.
-  claim if succeeds {
-    every family in trip.families {
-      if family.riders > 0 {
-        settlement.route.has(family.stop) and settlement.route.has(trip.school)
-      }
-    }
-  } by {
+  claim if succeeds { leaves_nobody_behind(trip, settlement.route) } by {
     whole_route_leaves_nobody_behind(trip)
   }
 
-  // The shares add up to the trip's cost.
+  // The cost. Each group's fare is that of its cheapest route, and the trip costs everyone's fare,
+  // plus parking, riders and extras. The limit on that lets a term add up its runs exactly.
+  claim if succeeds {
+    routes.fares_by_group(trip) returns fares
+      and (every group: Group { routes.is_fare_of(trip, group, fares[group]) })
+      and settlement.cost.units
+        == fares[groups.everyone].price + settlement.shares.sum(share => cents_beyond_fare(share))
+  }
+
+  claim if succeeds { is_priced_as_driven(trip, settlement) }
+  claim if succeeds { 0 <= settlement.cost.units <= max_trip_cents }
+
+  // The bills. They add up to the cost, and the driver gets back all but their own.
+  claim if succeeds { bills_each_family(trip, settlement.shares) }
   claim if succeeds {
     settlement.shares.sum(share => share.total) == settlement.cost
   }
 
-  // Families with the same stop and number of riders pay the same for the ride, to within a cent.
+  claim if succeeds { has_shares_within_cost(settlement) }
+  claim if succeeds { absent_families_pay_nothing(trip, settlement.shares) }
   claim if succeeds {
-    every i, a in trip.families {
-      every j, b in trip.families {
-        if a.stop == b.stop and a.riders == b.riders {
-          ride_cents(settlement.shares[i]) - ride_cents(settlement.shares[j]) <= 1
-        }
-      }
-    }
+    settlement.driver == trip.driver and repays_driver(trip, settlement)
   }
 
-  // If anybody rides, the parking on the bills adds up to the fee. Otherwise none is charged.
-  claim if succeeds {
-    settlement.shares.sum(share => share.for_parking.units)
-      == if trip.families.any(family => family.riders > 0) { trip.parking.units } else { 0 }
-  }
-
-  // The families in the car pay the same for parking, to within a cent.
-  claim if succeeds {
-    every a in settlement.shares {
-      every j, b in settlement.shares {
-        if trip.families[j].riders > 0 { a.for_parking.units - b.for_parking.units <= 1 }
-      }
-    }
-  }
-
-  // Its odd cents are those that `parking.split` gives in turn, after the fare's spare cents.
+  // Distance and tolls. To the cent, a family's part of the fare is its Shapley value, and so is
+  // its part of the tolls.
   claim if succeeds and routes.fares_by_group(trip) returns fares {
-    fare_spare_cents = divide(fares.map(fare => fare.price), paid).1
+    is_shapley_split(group_prices(fares), paid, billed_fares(settlement.shares))
+      and is_shapley_split(group_tolls(fares), paid, billed_tolls(settlement.shares))
+  }
+
+  // Parking. Its odd cents are those that `parking.split` gives in turn, after the fare's spare
+  // cents.
+  claim if succeeds { splits_parking_evenly(trip, settlement.shares) }
+  claim if succeeds and routes.fares_by_group(trip) returns fares {
+    fare_spare_cents = divide(group_prices(fares), paid).1
     every i, share in settlement.shares {
       share.for_parking.units
         == parking.split(trip.parking, trip.families, paid, fare_spare_cents).0[i]
     }
   }
 
-  // A family with nobody in the car pays nothing.
-  claim if succeeds {
-    every i, share in settlement.shares {
-      if trip.families[i].riders == 0 {
-        share.total == 0
-          and share.due_to_driver == 0
-          and share.for_tolls == 0
-          and share.for_parking == 0
-      }
-    }
-  }
-
-  // Nobody is paid to ride, or pays more than the whole trip cost.
-  claim if succeeds {
-    every share in settlement.shares {
-      share.for_distance + share.for_tolls >= 0
-        and share.for_parking >= 0
-        and 0 <= share.total <= settlement.cost
-    }
-  }
-
-  // The driver's family is owed the cost less its own share, and each other family owes its share.
-  claim if succeeds {
-    any i, family in trip.families {
-      family.name == trip.driver
-        and settlement.due_to_driver == settlement.cost - settlement.shares[i].total
-        and every j, share in settlement.shares {
-          share.due_to_driver == if j == i { 0 } else { share.total }
-        }
-    }
-  }
-
-  // The distance, the tolls and the cost are those of the roads along the route.
-  claim if succeeds {
-    settlement.distance.units == route_specs.distance_along(trip, settlement.route)
-      and settlement.shares.sum(share => share.for_tolls.units)
-        == route_specs.tolls_along(trip, settlement.route)
-      and settlement.cost.units
-        == route_specs.price_along(trip, settlement.route)
-          + settlement.shares.sum(share => cents_beyond_fare(share))
-  }
-
-  // Each group's fare, which the next two claims start from, is that of its cheapest route.
-  claim if succeeds {
-    routes.fares_by_group(trip) returns fares
-      and every group: Group { routes.is_fare_of(trip, group, fares[group]) }
-  }
-
-  // The trip costs the whole route's fare, plus parking, riders and extras.
-  claim if succeeds and routes.fares_by_group(trip) returns fares {
-    settlement.cost.units
-      == fares[groups.everyone].price + settlement.shares.sum(share => cents_beyond_fare(share))
-  }
-
-  // To the cent, a family's part of the fare is its Shapley value, and so is its part of the tolls.
-  claim if succeeds and routes.fares_by_group(trip) returns fares {
-    is_shapley_split(
-      fares.map(fare => fare.price),
-      paid,
-      settlement.shares.map(share => share.for_distance.units + share.for_tolls.units),
-    )
-      and is_shapley_split(
-        fares.map(fare => fare.tolls),
-        paid,
-        settlement.shares.map(share => share.for_tolls.units),
-      )
-  }
-
-  // A family's spare cents are what it pays for distance, tolls and parking beyond its value and
-  // its even part, each rounded down.
+  // Spare cents. A family's are what it pays beyond its Shapley value and its even part of the
+  // parking, each rounded down. So it has at most two, and a term's count can't overflow.
   claim if succeeds and routes.fares_by_group(trip) returns fares {
     every i, share in settlement.shares {
-      (share.for_distance + share.for_tolls).units + share.for_parking.units - spare_cents[i]
-        == shapley.added(fares.map(fare => fare.price), groups.everyone, i).floor_div(order_count)
+      fare_cents(share) + share.for_parking.units - spare_cents[i]
+        == shapley.added(group_prices(fares), groups.everyone, i).floor_div(order_count)
           + parking.even_part(trip.parking, trip.families, trip.families[i])
     }
   }
 
-  // So neighbors differ by just their spare cents, and the one that has paid more doesn't pay more
-  // again.
-  claim if succeeds {
-    every i, a in trip.families {
-      every j, b in trip.families {
-        if a.stop == b.stop and a.riders == b.riders {
-          ride_cents(settlement.shares[i]) - spare_cents[i]
-              == ride_cents(settlement.shares[j]) - spare_cents[j]
-            and (paid[i] <= paid[j] or spare_cents[i] <= spare_cents[j])
-        }
-      }
-    }
-  }
+  claim if succeeds { spare_cents.all(count => count <= 2) }
 
+  // Neighbors. They pay the same before their extras, but for a spare cent that they take in turn.
+  claim if succeeds { neighbors_are_within_a_cent(trip, settlement.shares) }
   claim if succeeds {
-    every count in spare_cents { count <= 2 }
-  }
-
-  claim if succeeds {
-    0 <= settlement.cost.units <= groups.max_members * max_own_costs.units + max_shared_cents
+    neighbors_take_turns(trip, settlement.shares, paid, spare_cents)
   }
 
   trip.check()
@@ -287,27 +148,26 @@ internal fn settle_after(trip: Trip, paid: SpareCents) -> (Settlement, SpareCent
 
   // The part for distance is what's left after tolls. If the two were rounded apart and then added,
   // neighbors could end up two cents apart.
-  (fare_cents, spare) = divide(fares.map(fare => fare.price), paid)
-  (toll_cents, _) = divide(fares.map(fare => fare.tolls), paid)
-  (parking_cents, odd) = parking.split(trip.parking, trip.families, paid, spare)
-  spec prices = fares.map(fare => fare.price)
+  (fare_parts, spare) = divide(fares.map(fare => fare.price), paid)
+  (toll_parts, _) = divide(fares.map(fare => fare.tolls), paid)
+  (parking_parts, odd) = parking.split(trip.parking, trip.families, paid, spare)
+  spec prices = group_prices(fares)
   prove every member: Member { shapley.saves_nothing(prices, member) }
   prove every member: Member {
     route_specs.is_riding(trip, member) or shapley.adds_nothing(prices, member)
   }
 
   prove every member: Member {
-    route_specs.is_riding(trip, member)
-      or shapley.adds_nothing(fares.map(fare => fare.tolls), member)
+    route_specs.is_riding(trip, member) or shapley.adds_nothing(group_tolls(fares), member)
   }
 
   prove every a: Member, b: Member {
     if route_specs.ride_from_one_stop(trip, a, b) { shapley.are_alike(prices, a, b) }
   }
 
-  prove every member in trip.families.size..groups.max_members { fare_cents[member] == 0 }
-  prove fare_cents[..trip.families.size].sum() == whole_route.price
-  shares = bills(trip, fare_cents[..trip.families.size], toll_cents, parking_cents)
+  prove every member in trip.families.size..groups.max_members { fare_parts[member] == 0 }
+  prove fare_parts[..trip.families.size].sum() == whole_route.price
+  shares = bills(trip, fare_parts[..trip.families.size], toll_parts, parking_parts)
   cost = whole_cost(trip, whole_route.price)
 
   prove every share in shares { share.total >= 0 }
@@ -316,18 +176,18 @@ internal fn settle_after(trip: Trip, paid: SpareCents) -> (Settlement, SpareCent
   prove shares.sum(share => share.for_parking.units)
     == parking.charged(trip.parking, trip.families).units
   proof totals_are_fares_and_own_costs(shares)
-  proof items_add_up_to_fares(shares, fare_cents[..trip.families.size])
-  prove shares.sum(share => share.for_distance.units + share.for_tolls.units) == whole_route.price
-  prove every member in trip.families.size..groups.max_members { toll_cents[member] == 0 }
-  prove toll_cents[..trip.families.size].sum() == whole_route.tolls
-  prove shares.map(share => share.for_tolls.units) == toll_cents[..trip.families.size]
+  proof items_add_up_to_fares(shares, fare_parts[..trip.families.size])
+  prove shares.sum(share => fare_cents(share)) == whole_route.price
+  prove every member in trip.families.size..groups.max_members { toll_parts[member] == 0 }
+  prove toll_parts[..trip.families.size].sum() == whole_route.tolls
+  prove billed_tolls(shares) == toll_parts[..trip.families.size]
   prove shares.sum(share => share.for_tolls.units) == whole_route.tolls
   prove every i, a in trip.families {
     every j, b in trip.families {
       if parking.are_neighbors(a, b) {
-        fare_cents[i] - spare[i] == fare_cents[j] - spare[j]
+        fare_parts[i] - spare[i] == fare_parts[j] - spare[j]
           and (paid[i] <= paid[j] or spare[i] <= spare[j])
-          and parking_cents[i] - odd[i] == parking_cents[j] - odd[j]
+          and parking_parts[i] - odd[i] == parking_parts[j] - odd[j]
       }
     }
   }
@@ -338,18 +198,8 @@ internal fn settle_after(trip: Trip, paid: SpareCents) -> (Settlement, SpareCent
   }
 
   proof all_but_one_are_due(shares, driver)
-  proof fillers_are_left_out(
-    prices,
-    paid,
-    fare_cents,
-    shares.map(share => share.for_distance.units + share.for_tolls.units),
-  )
-  proof fillers_are_left_out(
-    fares.map(fare => fare.tolls),
-    paid,
-    toll_cents,
-    shares.map(share => share.for_tolls.units),
-  )
+  proof fillers_are_left_out(prices, paid, fare_parts, billed_fares(shares))
+  proof fillers_are_left_out(group_tolls(fares), paid, toll_parts, billed_tolls(shares))
 
   prove every share in shares {
     0 <= share.due_to_driver.units <= max_own_costs.units + max_shared_cents
@@ -387,13 +237,7 @@ pub proof fn undriven_roads_change_no_bill(trip: Trip, other: Trip, paid: SpareC
     }
 
     prove fares == others
-    same_fares_same_bills(
-      fares.map(fare => fare.price),
-      fares.map(fare => fare.tolls),
-      paid,
-      a.shares,
-      b.shares,
-    )
+    same_fares_same_bills(group_prices(fares), group_tolls(fares), paid, a.shares, b.shares)
     prove every i in 0..a.shares.size { a.shares[i] == b.shares[i] }
   }
 }
@@ -412,11 +256,7 @@ pub proof fn no_toll_is_made_up(trip: Trip, paid: SpareCents) {
       routes.free_roads_make_free_routes(trip, group, fares[group])
     }
 
-    nothing_splits_into_nothing(
-      fares.map(fare => fare.tolls),
-      paid,
-      settlement.shares.map(share => share.for_tolls.units),
-    )
+    nothing_splits_into_nothing(group_tolls(fares), paid, billed_tolls(settlement.shares))
   }
 }
 
@@ -471,50 +311,50 @@ fn divide(prices: Prices, paid: SpareCents) -> (List<Int>, SpareCents) {
 }
 
 // Returns each family's bill, from its parts of the fare, the tolls and the parking.
-fn bills(trip: Trip, fare_cents: [Int], toll_cents: [Int], parking_cents: [Int]) -> List<Share> {
-  proved require fare_cents.size == trip.families.size, parking_cents.size == trip.families.size
-  proved require toll_cents.size >= trip.families.size
-  proved require every cents in fare_cents { cents.abs() <= shapley.max_price }
-  proved require every cents in toll_cents { cents.abs() <= shapley.max_price }
-  proved require every cents in parking_cents { 0 <= cents <= trip.parking.units }
+fn bills(trip: Trip, fare_parts: [Int], toll_parts: [Int], parking_parts: [Int]) -> List<Share> {
+  proved require fare_parts.size == trip.families.size, parking_parts.size == trip.families.size
+  proved require toll_parts.size >= trip.families.size
+  proved require every cents in fare_parts { cents.abs() <= shapley.max_price }
+  proved require every cents in toll_parts { cents.abs() <= shapley.max_price }
+  proved require every cents in parking_parts { 0 <= cents <= trip.parking.units }
   claim never panics
   claim result.size == trip.families.size
   claim every i, share in result {
-    share.for_distance.units + share.for_tolls.units == fare_cents[i]
-      and share.for_tolls.units == toll_cents[i]
-      and share.for_parking.units == parking_cents[i]
+    fare_cents(share) == fare_parts[i]
+      and share.for_tolls.units == toll_parts[i]
+      and share.for_parking.units == parking_parts[i]
       and share.total.units
-        == fare_cents[i] + parking_cents[i] + own_costs(trip, trip.families[i]).units
+        == fare_parts[i] + parking_parts[i] + own_costs(trip, trip.families[i]).units
   }
 
   claim every i, share in result { is_bill_of(trip, trip.families[i], share) }
-  claim result.sum(share => share.for_parking.units) == parking_cents.sum()
+  claim result.sum(share => share.for_parking.units) == parking_parts.sum()
   claim result.sum(share => share.total.units)
-    == fare_cents.sum()
-      + parking_cents.sum()
+    == fare_parts.sum()
+      + parking_parts.sum()
       + trip.families.sum(family => own_costs(trip, family)).units
 
   List.filled_by(trip.families.size, member => {
     share(
       trip,
       trip.families[member],
-      Money.units(fare_cents[member]),
-      Money.units(toll_cents[member]),
-      Money.units(parking_cents[member]),
+      Money.units(fare_parts[member]),
+      Money.units(toll_parts[member]),
+      Money.units(parking_parts[member]),
     )
   })
 }
 
-fn whole_cost(trip: Trip, fare_cents: shapley.Price) -> Money {
+fn whole_cost(trip: Trip, price: shapley.Price) -> Money {
   claim never panics
   claim result.units
-    == fare_cents
+    == price
       + parking.charged(trip.parking, trip.families).units
       + trip.families.sum(family => own_costs(trip, family)).units
-  claim 0 <= result.units <= groups.max_members * max_own_costs.units + max_shared_cents
+  claim 0 <= result.units <= max_trip_cents
 
   proof sum_bounds(trip.families, family => own_costs(trip, family).units, 0, max_own_costs.units)
-  Money.units(fare_cents)
+  Money.units(price)
     + parking.charged(trip.parking, trip.families)
     + trip.families.sum(family => own_costs(trip, family))
 }
@@ -546,6 +386,8 @@ const max_own_costs: Money = 1_010_000_000_000_000
 
 // The highest fare and the most parking.
 const max_shared_cents = shapley.max_price + 100_000_000_000
+
+const max_trip_cents = groups.max_members * max_own_costs.units + max_shared_cents
 
 // What a family adds whoever else rides, and so pays in full.
 fn own_costs(trip: Trip, family: Family) -> Money {

@@ -1,15 +1,5 @@
 part of carpool
 
-// Whether a bill's items add up, and it has just this family's riders and extras.
-spec fn is_bill_of(trip: Trip, family: Family, share: Share) -> Bool {
-  share.family == family.name
-    and share.for_riders == trip.running_costs.per_rider * family.riders
-    and share.extras == (if family.riders > 0 { family.extras } else { [] })
-    and share.waived_extras == (if family.riders == 0 { family.extras } else { [] })
-    and share.total.units == ride_cents(share) + share.extras.sum(extra => extra.cost).units
-    and share.due_to_driver == if family.name == trip.driver { 0 } else { share.total }
-}
-
 proof fn none_exceeds_the_sum(shares: [Share]) {
   require every share in shares { share.total >= 0 }
   claim every share in shares { share.total <= shares.sum(each => each.total) }
@@ -21,17 +11,14 @@ proof fn totals_are_fares_and_own_costs(shares: [Share]) {
   }
 
   claim shares.sum(share => share.total.units)
-    == shares.sum(share => share.for_distance.units + share.for_tolls.units)
-      + shares.sum(share => cents_beyond_fare(share))
+    == shares.sum(share => fare_cents(share)) + shares.sum(share => cents_beyond_fare(share))
 }
 
-proof fn items_add_up_to_fares(shares: [Share], fare_cents: [Int]) {
-  require shares.size == fare_cents.size
-  require every i, share in shares {
-    share.for_distance.units + share.for_tolls.units == fare_cents[i]
-  }
+proof fn items_add_up_to_fares(shares: [Share], fare_parts: [Int]) {
+  require shares.size == fare_parts.size
+  require every i, share in shares { fare_cents(share) == fare_parts[i] }
 
-  claim shares.sum(share => share.for_distance.units + share.for_tolls.units) == fare_cents.sum()
+  claim shares.sum(share => fare_cents(share)) == fare_parts.sum()
 }
 
 proof fn all_but_one_are_due(shares: [Share], driver: Int) {
@@ -66,11 +53,7 @@ internal proof fn only_one_split(prices: Prices, paid: SpareCents, a: [Int], b: 
 
 proof fn whole_route_leaves_nobody_behind(trip: Trip) {
   spec route = route_specs.places_via(trip, route_specs.pickups(trip))
-  claim if trip.is_sound() {
-    every family in trip.families {
-      if family.riders > 0 { route.has(family.stop) and route.has(trip.school) }
-    }
-  }
+  claim if trip.is_sound() { leaves_nobody_behind(trip, route) }
 }
 
 proof fn same_fares_same_bills(
@@ -81,36 +64,18 @@ proof fn same_fares_same_bills(
   b: [Share],
 ) {
   require a.size == b.size
-  require is_shapley_split(
-    prices,
-    paid,
-    a.map(share => share.for_distance.units + share.for_tolls.units),
-  )
-  require is_shapley_split(
-    prices,
-    paid,
-    b.map(share => share.for_distance.units + share.for_tolls.units),
-  )
-  require is_shapley_split(tolls, paid, a.map(share => share.for_tolls.units))
-  require is_shapley_split(tolls, paid, b.map(share => share.for_tolls.units))
+  require is_shapley_split(prices, paid, billed_fares(a))
+  require is_shapley_split(prices, paid, billed_fares(b))
+  require is_shapley_split(tolls, paid, billed_tolls(a))
+  require is_shapley_split(tolls, paid, billed_tolls(b))
   claim every i in 0..a.size {
     a[i].for_distance == b[i].for_distance and a[i].for_tolls == b[i].for_tolls
   }
 
-  only_one_split(
-    prices,
-    paid,
-    a.map(share => share.for_distance.units + share.for_tolls.units),
-    b.map(share => share.for_distance.units + share.for_tolls.units),
-  )
+  only_one_split(prices, paid, billed_fares(a), billed_fares(b))
 
   // The same goes for the tolls, and the distance is what's left.
-  only_one_split(
-    tolls,
-    paid,
-    a.map(share => share.for_tolls.units),
-    b.map(share => share.for_tolls.units),
-  )
+  only_one_split(tolls, paid, billed_tolls(a), billed_tolls(b))
 }
 
 proof fn nothing_splits_into_nothing(prices: Prices, paid: SpareCents, parts: [Int]) {

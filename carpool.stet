@@ -10,7 +10,7 @@ import ./src/rounding
 import ./src/routes { Fare }
 import ./src/route_specs
 import ./src/shapley { Prices, order_count }
-import ./trips { Extra, Family, Length, Money, Name, Problem, Trip }
+import ./trips { Extra, Families, Family, Length, Money, Name, Problem, Trip }
 
 part src/carpool_specs, src/proofs/carpool
 
@@ -117,7 +117,7 @@ internal fn settle_after(trip: Trip, paid: SpareCents) -> (Settlement, SpareCent
   // cents.
   claim if succeeds { splits_parking_evenly(trip, settlement.shares) }
   claim if succeeds and routes.fares_by_group(trip) returns fares {
-    fare_spare_cents = divide(group_prices(fares), paid).1
+    fare_spare_cents = divide(group_prices(fares), trip.families, paid).1
     every i, share in settlement.shares {
       share.for_parking.units
         == parking.split(trip.parking, trip.families, paid, fare_spare_cents).0[i]
@@ -145,73 +145,22 @@ internal fn settle_after(trip: Trip, paid: SpareCents) -> (Settlement, SpareCent
   trip.check()
   fares = routes.fares_by_group(trip)
   whole_route = fares[groups.everyone]
+  proof fares_go_by_stops(trip, fares)
 
   // The part for distance is what's left after tolls. If the two were rounded apart and then added,
   // neighbors could end up two cents apart.
-  (fare_parts, spare) = divide(fares.map(fare => fare.price), paid)
-  (toll_parts, _) = divide(fares.map(fare => fare.tolls), paid)
+  (fare_parts, spare) = divide(fares.map(fare => fare.price), trip.families, paid)
+  (toll_parts, _) = divide(fares.map(fare => fare.tolls), trip.families, paid)
   (parking_parts, odd) = parking.split(trip.parking, trip.families, paid, spare)
-  spec prices = group_prices(fares)
-  prove every member: Member { shapley.saves_nothing(prices, member) }
-  prove every member: Member {
-    route_specs.is_riding(trip, member) or shapley.adds_nothing(prices, member)
-  }
+  shares = bills(trip, fare_parts, toll_parts, parking_parts)
 
-  prove every member: Member {
-    route_specs.is_riding(trip, member) or shapley.adds_nothing(group_tolls(fares), member)
-  }
-
-  prove every a: Member, b: Member {
-    if route_specs.ride_from_one_stop(trip, a, b) { shapley.are_alike(prices, a, b) }
-  }
-
-  prove every member in trip.families.size..groups.max_members { fare_parts[member] == 0 }
-  prove fare_parts[..trip.families.size].sum() == whole_route.price
-  shares = bills(trip, fare_parts[..trip.families.size], toll_parts, parking_parts)
-  cost = whole_cost(trip, whole_route.price)
-
-  prove every share in shares { share.total >= 0 }
   proof none_exceeds_the_sum(shares)
-  prove shares.sum(share => share.total.units) == cost.units
-  prove shares.sum(share => share.for_parking.units)
-    == parking.charged(trip.parking, trip.families).units
-  proof totals_are_fares_and_own_costs(shares)
-  proof items_add_up_to_fares(shares, fare_parts[..trip.families.size])
-  prove shares.sum(share => fare_cents(share)) == whole_route.price
-  prove every member in trip.families.size..groups.max_members { toll_parts[member] == 0 }
-  prove toll_parts[..trip.families.size].sum() == whole_route.tolls
-  prove billed_tolls(shares) == toll_parts[..trip.families.size]
-  prove shares.sum(share => share.for_tolls.units) == whole_route.tolls
-  prove every i, a in trip.families {
-    every j, b in trip.families {
-      if parking.are_neighbors(a, b) {
-        fare_parts[i] - spare[i] == fare_parts[j] - spare[j]
-          and (paid[i] <= paid[j] or spare[i] <= spare[j])
-          and parking_parts[i] - odd[i] == parking_parts[j] - odd[j]
-      }
-    }
-  }
-
-  spec driver = trip.families.find_where(family => family.name == trip.driver) else 0
-  prove every j, share in shares {
-    share.due_to_driver == if j == driver { 0 } else { share.total }
-  }
-
-  proof all_but_one_are_due(shares, driver)
-  proof fillers_are_left_out(prices, paid, fare_parts, billed_fares(shares))
-  proof fillers_are_left_out(group_tolls(fares), paid, toll_parts, billed_tolls(shares))
-
-  prove every share in shares {
-    0 <= share.due_to_driver.units <= max_own_costs.units + max_shared_cents
-  }
-
-  prove shares.size <= groups.max_members
-
+  proof all_but_the_driver_owe(trip, shares)
   settled = Settlement {
     driver: trip.driver,
     route: routes.driven(trip),
     distance: whole_route.distance,
-    cost,
+    cost: whole_cost(trip, whole_route.price),
     due_to_driver: total_due(shares),
     shares,
   }
@@ -238,6 +187,12 @@ pub proof fn undriven_roads_change_no_bill(trip: Trip, other: Trip, paid: SpareC
 
     prove fares == others
     same_fares_same_bills(group_prices(fares), group_tolls(fares), paid, a.shares, b.shares)
+    spare = divide(group_prices(fares), trip.families, paid).1
+    other_spare = divide(group_prices(others), other.families, paid).1
+    prove spare == other_spare
+    prove parking.split(trip.parking, trip.families, paid, spare).0
+      == parking.split(other.parking, other.families, paid, other_spare).0
+    prove every i in 0..a.shares.size { a.shares[i].for_parking == b.shares[i].for_parking }
     prove every i in 0..a.shares.size { a.shares[i] == b.shares[i] }
   }
 }
@@ -260,46 +215,36 @@ pub proof fn no_toll_is_made_up(trip: Trip, paid: SpareCents) {
   }
 }
 
-// Returns each member's Shapley value in whole cents, and the spare cent in it, if it has one.
-fn divide(prices: Prices, paid: SpareCents) -> (List<Int>, SpareCents) {
-  spec cents = result.0
+// Returns each family's Shapley value in whole cents, and the spare cent in it, if it has one.
+fn divide(prices: Prices, families: Families, paid: SpareCents) -> (List<Int>, SpareCents) {
+  spec parts = result.0
+  spec spare_cents = result.1
 
+  proved require goes_by_stops(prices, families)
   claim never panics
-  claim cents.size == groups.max_members
-  claim every member: Member { cents[member].abs() <= shapley.max_price } by {
-    shapley.is_bounded(prices, groups.everyone, member)
+  claim parts.size == families.size and is_shapley_split(prices, paid, parts)
+
+  // This is part of `is_shapley_split`, but that's opaque, and the proofs about the cost need it.
+  claim parts.sum() == prices[groups.everyone]
+  claim every i, part in parts { part.abs() <= shapley.max_price } by {
+    shapley.is_bounded(prices, groups.everyone, i)
   }
 
-  claim cents.sum() == prices[groups.everyone] - prices[groups.nobody]
-  claim every member: Member {
-    (cents[member] * order_count - shapley.added(prices, groups.everyone, member)).abs()
-      < order_count
+  claim every i, part in parts {
+    (if families[i].riders == 0 { part == 0 }) and if shapley.saves_nothing(prices, i) { part >= 0 }
   }
 
-  claim every member: Member {
-    if shapley.adds_nothing(prices, member) { cents[member] == 0 }
+  claim every count in spare_cents { count <= 1 }
+  claim every i, part in parts {
+    part - spare_cents[i] == shapley.added(prices, groups.everyone, i).floor_div(order_count)
   }
 
-  claim every member: Member {
-    if shapley.saves_nothing(prices, member) { cents[member] >= 0 }
-  }
-
-  claim every a: Member, b: Member {
-    if shapley.are_alike(prices, a, b) { cents[a] - cents[b] <= 1 }
-  }
-
-  claim if prices[groups.nobody] == 0 { is_shapley_split(prices, paid, cents) }
-  claim every member: Member {
-    cents[member] - result.1[member]
-      == shapley.added(prices, groups.everyone, member).floor_div(order_count)
-  }
-
-  claim every count in result.1 { count <= 1 }
-  claim every a: Member, b: Member {
-    if shapley.are_alike(prices, a, b)
-        or (shapley.adds_nothing(prices, a) and shapley.adds_nothing(prices, b)) {
-      cents[a] - result.1[a] == cents[b] - result.1[b]
-        and (paid[a] <= paid[b] or result.1[a] <= result.1[b])
+  claim every i, a in families {
+    every j, b in families {
+      if are_neighbors(a, b) {
+        parts[i] - spare_cents[i] == parts[j] - spare_cents[j]
+          and (paid[i] <= paid[j] or spare_cents[i] <= spare_cents[j])
+      }
     }
   }
 
@@ -307,28 +252,31 @@ fn divide(prices: Prices, paid: SpareCents) -> (List<Int>, SpareCents) {
   rounded = rounding.to_cents(exact, paid)
   spare =
     List.filled_by(groups.max_members, i => Size(rounded[i] - exact[i].floor_div(order_count)))
-  (rounded, spare)
+  proof fillers_are_left_out(prices, paid, rounded, rounded[..families.size])
+  (rounded[..families.size], spare)
 }
 
 // Returns each family's bill, from its parts of the fare, the tolls and the parking.
 fn bills(trip: Trip, fare_parts: [Int], toll_parts: [Int], parking_parts: [Int]) -> List<Share> {
-  proved require fare_parts.size == trip.families.size, parking_parts.size == trip.families.size
-  proved require toll_parts.size >= trip.families.size
+  proved require fare_parts.size == trip.families.size, toll_parts.size == trip.families.size
+  proved require parking_parts.size == trip.families.size
   proved require every cents in fare_parts { cents.abs() <= shapley.max_price }
   proved require every cents in toll_parts { cents.abs() <= shapley.max_price }
   proved require every cents in parking_parts { 0 <= cents <= trip.parking.units }
   claim never panics
-  claim result.size == trip.families.size
+  claim bills_each_family(trip, result)
+  claim billed_fares(result) == fare_parts and billed_tolls(result) == toll_parts
   claim every i, share in result {
-    fare_cents(share) == fare_parts[i]
-      and share.for_tolls.units == toll_parts[i]
-      and share.for_parking.units == parking_parts[i]
+    share.for_parking.units == parking_parts[i]
       and share.total.units
         == fare_parts[i] + parking_parts[i] + own_costs(trip, trip.families[i]).units
   }
 
-  claim every i, share in result { is_bill_of(trip, trip.families[i], share) }
+  // The sums follow from the claims above, but the proofs about the cost need them spelled out.
+  claim result.sum(share => share.for_tolls.units) == toll_parts.sum()
   claim result.sum(share => share.for_parking.units) == parking_parts.sum()
+  claim result.sum(share => share.total.units)
+    == fare_parts.sum() + result.sum(share => cents_beyond_fare(share))
   claim result.sum(share => share.total.units)
     == fare_parts.sum()
       + parking_parts.sum()
@@ -371,9 +319,7 @@ fn with_odd_cents(spare: SpareCents, odd: [Size]) -> SpareCents {
 
 fn total_due(shares: [Share]) -> Money {
   proved require shares.size <= groups.max_members
-  proved require every share in shares {
-    0 <= share.due_to_driver.units <= max_own_costs.units + max_shared_cents
-  }
+  proved require every share in shares { 0 <= share.due_to_driver.units <= max_trip_cents }
 
   claim never panics
   claim result == shares.sum(share => share.due_to_driver)

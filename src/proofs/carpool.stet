@@ -1,24 +1,29 @@
 part of carpool
 
+// Whether a group's price depends only on the stops at which it has riders.
+spec fn goes_by_stops(prices: Prices, families: Families) -> Bool {
+  prices[groups.nobody] == 0
+    and (every member: Member {
+      (member < families.size and families[member].riders > 0)
+        or shapley.adds_nothing(prices, member)
+    })
+    and every i, a in families {
+      every j, b in families {
+        if a.riders > 0 and b.riders > 0 and a.stop == b.stop { shapley.are_alike(prices, i, j) }
+      }
+    }
+}
+
+proof fn fares_go_by_stops(trip: Trip, fares: [Fare]) {
+  require trip.is_sound(), routes.fares_by_group(trip) returns same and same == fares
+  claim goes_by_stops(group_prices(fares), trip.families)
+  claim goes_by_stops(group_tolls(fares), trip.families)
+  claim every member: Member { shapley.saves_nothing(group_prices(fares), member) }
+}
+
 proof fn none_exceeds_the_sum(shares: [Share]) {
   require every share in shares { share.total >= 0 }
   claim every share in shares { share.total <= shares.sum(each => each.total) }
-}
-
-proof fn totals_are_fares_and_own_costs(shares: [Share]) {
-  require every share in shares {
-    share.total.units == ride_cents(share) + share.extras.sum(extra => extra.cost).units
-  }
-
-  claim shares.sum(share => share.total.units)
-    == shares.sum(share => fare_cents(share)) + shares.sum(share => cents_beyond_fare(share))
-}
-
-proof fn items_add_up_to_fares(shares: [Share], fare_parts: [Int]) {
-  require shares.size == fare_parts.size
-  require every i, share in shares { fare_cents(share) == fare_parts[i] }
-
-  claim shares.sum(share => fare_cents(share)) == fare_parts.sum()
 }
 
 proof fn all_but_one_are_due(shares: [Share], driver: Int) {
@@ -29,6 +34,22 @@ proof fn all_but_one_are_due(shares: [Share], driver: Int) {
 
   claim shares.sum(share => share.due_to_driver)
     == shares.sum(share => share.total) - shares[driver].total
+}
+
+proof fn all_but_the_driver_owe(trip: Trip, shares: [Share]) {
+  require trip.is_sound(), bills_each_family(trip, shares)
+  claim any i, family in trip.families {
+    family.name == trip.driver
+      and shares.sum(share => share.due_to_driver)
+        == shares.sum(share => share.total) - shares[i].total
+      and every j, share in shares {
+        share.due_to_driver == if j == i { 0 } else { share.total }
+      }
+  }
+
+  if trip.families.find_where(family => family.name == trip.driver) is some(driver) {
+    all_but_one_are_due(shares, driver)
+  }
 }
 
 proof fn fillers_are_left_out(prices: Prices, paid: SpareCents, cents: [Int], parts: [Int]) {

@@ -7,6 +7,7 @@ import json { Json }
 import ./carpool { Settlement, SpareCents, no_spare_cents, ride_cents }
 import ./src/clearing
 import ./src/route_specs { distance_along, pickups, road_taken, tolls_along }
+import ./src/wording { labeled_run }
 import ./terms { Family, Fault, Payment, Problem, Run, Term, max_total }
 import ./trips { Money, Name, Riders, Road, Trip }
 

@@ -4,6 +4,7 @@
 pub module
 
 import json { Json }
+import ./src/wording { labeled_run }
 import ./trips { Cost, Money, Name, Riders, Road, RunningCosts, Trip }
 
 // The most that the runs' costs and the payments can add up to. It's more than the largest trip
@@ -61,7 +62,7 @@ pub Problem is Shown {
   fn text(self) -> Text {
     match @part {
       :whole_term => "{@fault}"
-      :run(number, label) => "run {number}, \"{label}\": {@fault}"
+      :run(number, label) => "{labeled_run(number, label)}: {@fault}"
       :payment(number) => "payment {number}: {@fault}"
     }
   }

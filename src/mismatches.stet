@@ -15,7 +15,7 @@ pub Mismatch is Shown {
   fn text(self) -> Text {
     what = match self {
       :repeated_family(name) => "a second balance for \"{name}\""
-      :run(number, label) => "run {number}, \"{label}\","
+      :run(number, label) => "{labeled_run(number, label)},"
       :payment(number) => "payment {number}"
       :transfer(number) => "transfer {number}"
       :balance(name) => "the balance for \"{name}\""

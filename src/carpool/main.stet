@@ -38,7 +38,7 @@ fn settle(input: [u8], options: Options) -> Text {
     settled = ledger.settle(term)
     if options.json { "{json.pretty(json.encode(settled))}\n" } else { report.statements(settled) }
   } else {
-    trip = json.decode_strict<Trip>(input) catch e { fail refusals.by_path(input, e) }
+    trip = json.decode_strict<Trip>(input) catch e { fail refusals.of_trip(input, e) }
     settlement = carpool.settle(trip)
     if options.json { "{json.pretty(json.encode(settlement))}\n" } else { report.text(settlement) }
   }

@@ -4,14 +4,14 @@ pub module
 
 import format { Flat }
 import json { Json }
-import ./carpool { Settlement, SpareCents, no_spare_cents, ride_cents }
+import ./carpool { Settlement, Share, SpareCents, no_spare_cents, ride_cents }
 import ./src/clearing
 import ./src/route_specs { distance_along, pickups, road_taken, tolls_along }
 import ./src/wording { labeled_run }
 import ./terms { Family, Fault, Payment, Problem, Run, Term, max_total }
 import ./trips { Money, Name, Riders, Road, Trip }
 
-part src/mismatches, src/proofs/ledger
+part src/ledger_specs, src/mismatches, src/proofs/ledger
 
 pub data Ledger {
   runs: List<SettledRun>,
@@ -22,9 +22,24 @@ pub data Ledger {
 
 pub data SettledRun {
   label: Name,
-  settlement: Flat<Settlement>,                   // In JSON, its fields are beside the label.
-  riders: List<Riders> = [],                      // One for each family.
-  spare_cents_paid: SpareCents = no_spare_cents,  // On this run and those before it.
+  settlement: Flat<Settlement>,  // In JSON, its fields are beside the label.
+  riders: List<Riders> = [],     // One for each family.
+
+  // The spare cents that each family has paid on this run and those before it. It's a working
+  // count, which is kept because it decides the next run's ties, and the claims on `settle` say so
+  // by naming it. No statement needs it, so the JSON leaves it out, and it's all zeros once read
+  // back.
+  spare_cents_paid: SpareCents = no_spare_cents,
+}
+
+internal fn SettledRun.driver(self) -> Str { @settlement.value.driver }
+
+internal fn SettledRun.shares(self) -> [Share] { @settlement.value.shares }
+
+fn SettledRun.cost(self) -> Money { @settlement.value.cost }
+
+internal fn SettledRun.cost_if_driven_by(self, family: Str) -> Money {
+  if @driver() == family { @cost() } else { 0 }
 }
 
 pub data Balance {
@@ -43,101 +58,6 @@ pub data Transfer { from: Name, to: Name, amount: Money }
 pub Ledger is Json
 pub SettledRun is Json { skip spare_cents_paid }
 
-// The spare cents that were paid before the run at a position.
-spec fn paid_before(runs: [SettledRun], at: Int) -> SpareCents {
-  if 0 < at <= runs.size { runs[at - 1].spare_cents_paid } else { no_spare_cents }
-}
-
-// Whether a run was settled as a single trip, after some spare cents, and its own were added to
-// them.
-spec fn is_settled_as_trip(term: Term, run: Run, paid: SpareCents, settled: SettledRun) -> Bool {
-  opaque
-
-  term.has_family(run.driver)
-    and term.trip(run, term.usable_roads()) returns trip
-    and carpool.settle_after(trip, paid) returns (single, spare_cents)
-    and settled.label == run.label
-    and settled.settlement.value.route
-      == (if run.home { single.route.reversed() } else { single.route })
-    and Settlement { ..settled.settlement.value, route: single.route } == single
-    and every i in 0..paid.size { settled.spare_cents_paid[i] == paid[i] + spare_cents[i] }
-}
-
-// A trip that has only the term's roads, just as they were listed, to measure a route on.
-spec fn road_map(term: Term) -> Trip {
-  Trip {
-    driver: term.school,
-    start: term.school,
-    pickup_order: [],
-    school: term.school,
-    running_costs: term.running_costs,
-    families: [],
-    roads: term.roads,
-  }
-}
-
-spec fn is_measured_as_driven(term: Term, settlement: Settlement) -> Bool {
-  settlement.distance.units == distance_along(road_map(term), settlement.route)
-    and settlement.shares.sum(share => share.for_tolls.units)
-      == tolls_along(road_map(term), settlement.route)
-}
-
-// Whether two families have the same stop, and equal riders on every run.
-spec fn are_twins(term: Term, a: Family, b: Family) -> Bool {
-  a.stop == b.stop and every run in term.runs {
-    (run.riders.get(a.name) else a.riders) == (run.riders.get(b.name) else b.riders)
-  }
-}
-
-// What a family's shares of some runs come to before extras, in cents.
-spec fn total_ride_cents(runs: [SettledRun], member: Int) -> Int {
-  runs.sum(run => if run.settlement.value.shares.get(member) is some(share) {
-    ride_cents(share)
-  } else {
-    0
-  })
-}
-
-// Whether it has a family's totals for some runs and payments.
-spec fn is_balance_of(member: Int, runs: [SettledRun], payments: [Payment], each: Balance) -> Bool {
-  each.shares.units == runs.sum(run => share_cents(run, member))
-    and each.drove.units == runs.sum(run => driven_cents(run, each.family))
-    and each.sent.units == payments.sum(made => sent_cents(made, each.family))
-    and each.received.units == payments.sum(made => received_cents(made, each.family))
-    and each.balance == each.drove + each.sent - each.shares - each.received
-}
-
-spec fn share_cents(run: SettledRun, member: Int) -> Int {
-  if run.settlement.value.shares.get(member) is some(share) { share.total.units } else { 0 }
-}
-
-spec fn driven_cents(run: SettledRun, family: Name) -> Int {
-  if run.settlement.value.driver == family { run.settlement.value.cost.units } else { 0 }
-}
-
-spec fn sent_cents(payment: Payment, family: Name) -> Int {
-  if payment.from == family { payment.amount.units } else { 0 }
-}
-
-spec fn received_cents(payment: Payment, family: Name) -> Int {
-  if payment.to == family { payment.amount.units } else { 0 }
-}
-
-// What a family receives, less what it pays, in cents.
-spec fn gain(transfers: [Transfer], family: Name) -> Int {
-  transfers.sum(
-    each => (if each.to == family { each.amount.units } else { 0 })
-      - if each.from == family { each.amount.units } else { 0 }
-  )
-}
-
-// Whether it's some amount from a family that owes to one that's owed.
-spec fn repays(balances: [Balance], transfer: Transfer) -> Bool {
-  transfer.amount > 0
-    and balances.any(each => each.family == transfer.from and each.balance < 0)
-    and balances.any(each => each.family == transfer.to and each.balance > 0)
-}
-
 pub fn settle(term: Term) -> Ledger fails Problem {
   // No term crashes it, even one with the largest numbers.
   claim never panics
@@ -151,7 +71,7 @@ pub fn settle(term: Term) -> Ledger fails Problem {
 
   // A run's distance and tolls are those of the roads along its route, in the direction driven.
   claim if succeeds {
-    every run in result.runs { is_measured_as_driven(term, run.settlement.value) }
+    every run in result.runs { is_measured_as_driven(term, settlement_of(run)) }
   }
 
   // Two families with the same stop and riders are at most a cent apart over the whole term.
@@ -216,7 +136,7 @@ fn settle_runs(term: Term) -> List<SettledRun> fails Problem {
   }
 
   claim if succeeds {
-    every run in result { is_measured_as_driven(term, run.settlement.value) }
+    every run in result { is_measured_as_driven(term, settlement_of(run)) }
   }
 
   claim if succeeds { twins_differ_by_spare_cents(term, result) }
@@ -231,7 +151,7 @@ fn settle_runs(term: Term) -> List<SettledRun> fails Problem {
 
     invariant every settled in runs { is_shared_in_full(term, settled) }
     invariant every settled in runs { lists_each_family(term, settled) }
-    invariant every settled in runs { is_measured_as_driven(term, settled.settlement.value) }
+    invariant every settled in runs { is_measured_as_driven(term, settlement_of(settled)) }
     invariant every count in paid_before(runs, at) { count <= 2 * at }
     invariant twins_differ_by_spare_cents(term, runs)
 
@@ -260,7 +180,7 @@ fn settle_run(term: Term, run: Run, roads: [Road], paid: SpareCents) -> SettledR
         if a.stop == b.stop
             and (run.riders.get(a.name) else a.riders) == (run.riders.get(b.name) else b.riders) {
           gap = result.spare_cents_paid[i] - result.spare_cents_paid[j]
-          shares = result.settlement.value.shares
+          shares = settlement_of(result).shares
           ride_cents(shares[i]) - ride_cents(shares[j]) == gap - (paid[i] - paid[j])
             and gap <= max(paid[i] - paid[j], 1)
         }
@@ -268,7 +188,7 @@ fn settle_run(term: Term, run: Run, roads: [Road], paid: SpareCents) -> SettledR
     }
   }
 
-  claim if succeeds { is_measured_as_driven(term, result.settlement.value) }
+  claim if succeeds { is_measured_as_driven(term, settlement_of(result)) }
   claim if succeeds { lists_each_family(term, result) }
 
   trip = term.trip(run, roads)
@@ -298,10 +218,9 @@ fn check_total(term: Term, runs: [SettledRun]) fails Problem {
 
   var total: Money = 0
   for at, run in runs {
-    invariant total.units == runs[..at].sum(each => each.settlement.value.cost.units)
-      and 0 <= total <= max_total
+    invariant total.units == runs[..at].sum(each => cost_cents(each)) and 0 <= total <= max_total
 
-    total += run.settlement.value.cost
+    total += run.cost()
     if total > max_total { fail term.run_problem(at, :total_too_large) }
   }
 
@@ -323,17 +242,13 @@ fn balance(term: Term, runs: [SettledRun], member: Int) -> Balance {
 
   family = term.families[member].name
   proof totals_stay_within_limit(term, runs, member, family)
-  shares = runs.sum(run => run.settlement.value.shares[member].total)
+  shares = runs.sum(run => run.shares()[member].total)
   drove = runs.sum(run => run.cost_if_driven_by(family))
   sent =
     term.payments.sum(payment => if payment.from == family { Money(payment.amount) } else { 0 })
   received =
     term.payments.sum(payment => if payment.to == family { Money(payment.amount) } else { 0 })
   Balance { family, shares, drove, sent, received, balance: drove + sent - shares - received }
-}
-
-internal fn SettledRun.cost_if_driven_by(self, family: Str) -> Money {
-  if @settlement.value.driver == family { @settlement.value.cost } else { 0 }
 }
 
 fn transfers(balances: [Balance]) -> List<Transfer> {

@@ -74,8 +74,8 @@ fn runs_table(ledger: Ledger, member: Int) -> Text {
   balance = ledger.balances[member]
   var rows: List<List<Text>> = [[balance.family, "Share", "Paid as driver"]]
   for run in ledger.runs {
-    if run.riders[member] > 0 or run.settlement.value.driver == balance.family {
-      share = run.settlement.value.shares[member].total
+    if run.riders[member] > 0 or run.driver() == balance.family {
+      share = run.shares()[member].total
       rows.push(["  {run.label}", share.text(), run.cost_if_driven_by(balance.family).text()])
     }
   }
@@ -87,8 +87,8 @@ fn runs_table(ledger: Ledger, member: Int) -> Text {
 fn waived_lines(ledger: Ledger, family: Str) -> List<Text> {
   var listed = List<Text>()
   for run in ledger.runs {
-    driver = run.settlement.value.driver
-    for share in run.settlement.value.shares {
+    driver = run.driver()
+    for share in run.shares() {
       if family != share.family and family != driver { continue }
       for extra in share.waived_extras {
         what = "{extra.name} {extra.cost} for {share.family}"

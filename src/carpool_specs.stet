@@ -1,4 +1,4 @@
-// The terms that the claims in carpool.stet use. None of them is built.
+// The definitions that the claims in carpool.stet use. None of them is built.
 
 part of carpool
 
@@ -28,6 +28,20 @@ spec fn group_tolls(fares: [Fare]) -> Prices {
   require fares.size == groups.count
 
   fares.map(fare => fare.tolls)
+}
+
+// Whether a group's price depends only on the stops at which it has riders.
+spec fn goes_by_stops(prices: Prices, families: Families) -> Bool {
+  prices[groups.nobody] == 0
+    and (every member: Member {
+      (member < families.size and families[member].riders > 0)
+        or shapley.adds_nothing(prices, member)
+    })
+    and every i, a in families {
+      every j, b in families {
+        if a.riders > 0 and b.riders > 0 and a.stop == b.stop { shapley.are_alike(prices, i, j) }
+      }
+    }
 }
 
 spec fn leaves_nobody_behind(trip: Trip, route: [Name]) -> Bool {

@@ -25,35 +25,6 @@ pub Mismatch is Shown {
   }
 }
 
-// Whether the runs and payments account for every balance, and the transfers clear them all. Then
-// nothing that moved any money has been lost.
-internal spec fn Ledger.fits_together(self) -> Bool {
-  @balances.all_distinct(each => each.family)
-    and @runs.all(run => is_run_among(@balances, run))
-    and @payments.all(made => is_listed(@balances, made.from) and is_listed(@balances, made.to))
-    and @transfers.all(transfer => repays(@balances, transfer))
-    and every member, each in @balances {
-      is_balance_of(member, @runs, @payments, each)
-        and -max_total <= each.balance <= max_total
-        and gain(@transfers, each.family) == each.balance.units
-    }
-}
-
-spec fn is_run_among(balances: [Balance], run: SettledRun) -> Bool {
-  settlement = run.settlement.value
-  is_listed(balances, settlement.driver)
-    and settlement.shares.size == balances.size
-    and run.riders.size == balances.size
-    and settlement.shares.sum(share => share.total.units) == settlement.cost.units
-    and every member, share in settlement.shares {
-      share.family == balances[member].family and (run.riders[member] > 0 or share.total == 0)
-    }
-}
-
-spec fn is_listed(balances: [Balance], family: Name) -> Bool {
-  balances.any(each => each.family == family)
-}
-
 internal fn Ledger.check(self) fails Mismatch {
   claim never panics
   claim succeeds == @fits_together()
@@ -85,17 +56,16 @@ fn run_fits(run: SettledRun, balances: [Balance]) -> Bool {
   claim never panics
   claim result == is_run_among(balances, run)
 
-  settlement = run.settlement.value
-  if settlement.shares.size != balances.size or run.riders.size != balances.size { return false }
-  for member, share in settlement.shares {
+  if run.shares().size != balances.size or run.riders.size != balances.size { return false }
+  for member, share in run.shares() {
     if share.family != balances[member].family { return false }
 
     // A family that was absent may have no line for the run, so a charge would be hidden.
     if run.riders[member] == 0 and share.total != 0 { return false }
   }
 
-  balances.any(each => each.family == settlement.driver)
-    and settlement.shares.sum(share => cents(share.total)) == cents(settlement.cost)
+  balances.any(each => each.family == run.driver())
+    and run.shares().sum(share => cents(share.total)) == cents(run.cost())
 }
 
 fn payment_fits(payment: Payment, balances: [Balance]) -> Bool {
@@ -110,12 +80,12 @@ fn transfer_fits(transfer: Transfer, balances: [Balance]) -> Bool {
 }
 
 fn totals_fit(each: Balance, member: Int, runs: [SettledRun], payments: [Payment]) -> Bool {
-  proved require every run in runs { 0 <= member < run.settlement.value.shares.size }
+  proved require every run in runs { 0 <= member < settlement_of(run).shares.size }
   claim never panics
   claim result
     == (is_balance_of(member, runs, payments, each) and -max_total <= each.balance <= max_total)
 
-  shares = runs.sum(run => cents(run.settlement.value.shares[member].total))
+  shares = runs.sum(run => cents(run.shares()[member].total))
   drove = runs.sum(run => cents(run.cost_if_driven_by(each.family)))
   sent = payments.sum(made => if made.from == each.family { cents(made.amount) } else { 0 })
   received = payments.sum(made => if made.to == each.family { cents(made.amount) } else { 0 })

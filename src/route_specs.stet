@@ -1,4 +1,4 @@
-// Says what a route is and what it costs, in the terms that the claims use. These definitions are
+// Says what a route is and what it costs, in the words that the claims use. These definitions are
 // never built, and call none of the code that finds routes, so a slip there can't change them too.
 import ./groups { Group, Member }
 import ../trips { Name, Road, Trip }

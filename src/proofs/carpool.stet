@@ -1,19 +1,5 @@
 part of carpool
 
-// Whether a group's price depends only on the stops at which it has riders.
-spec fn goes_by_stops(prices: Prices, families: Families) -> Bool {
-  prices[groups.nobody] == 0
-    and (every member: Member {
-      (member < families.size and families[member].riders > 0)
-        or shapley.adds_nothing(prices, member)
-    })
-    and every i, a in families {
-      every j, b in families {
-        if a.riders > 0 and b.riders > 0 and a.stop == b.stop { shapley.are_alike(prices, i, j) }
-      }
-    }
-}
-
 proof fn fares_go_by_stops(trip: Trip, fares: [Fare]) {
   require trip.is_sound(), routes.fares_by_group(trip) returns same and same == fares
   claim goes_by_stops(group_prices(fares), trip.families)

@@ -1,43 +1,5 @@
 part of ledger
 
-// Whether one of the families drove the run, and their shares cover its cost.
-spec fn is_shared_in_full(term: Term, run: SettledRun) -> Bool {
-  settlement = run.settlement.value
-  term.has_family(settlement.driver)
-    and 0 <= settlement.cost <= max_total
-    and settlement.shares.size == term.families.size
-    and settlement.shares.sum(share => share.total.units) == settlement.cost.units
-    and every share in settlement.shares { 0 <= share.total <= settlement.cost }
-}
-
-// Whether the run has each family's riders and bill, and charges nobody who was absent.
-spec fn lists_each_family(term: Term, run: SettledRun) -> Bool {
-  shares = run.settlement.value.shares
-  shares.size == term.families.size
-    and run.riders.size == shares.size
-    and every i, share in shares {
-      share.family == term.families[i].name and (run.riders[i] > 0 or share.total == 0)
-    }
-}
-
-spec fn is_within_limit(runs: [SettledRun], payments: [Payment]) -> Bool {
-  runs.sum(run => run.settlement.value.cost.units) + payments.sum(made => made.amount.units)
-    <= max_total.units
-}
-
-// Twins have the same exact values on each run, so only their spare cents set them apart.
-spec fn twins_differ_by_spare_cents(term: Term, runs: [SettledRun]) -> Bool {
-  paid = paid_before(runs, runs.size)
-  every i, a in term.families {
-    every j, b in term.families {
-      if are_twins(term, a, b) {
-        total_ride_cents(runs, i) - total_ride_cents(runs, j) == paid[i] - paid[j]
-          and paid[i] - paid[j] <= 1
-      }
-    }
-  }
-}
-
 // An amount that's put down to a name is counted for just one family.
 proof fn counted_once(balances: [Balance], name: Name, cents: Int) {
   require balances.all_distinct(each => each.family)
@@ -71,31 +33,26 @@ proof fn balances_add_up(term: Term, runs: [SettledRun], balances: [Balance]) {
 
   claim balances.sum(each => each.balance.units) == 0
 
-  costs = runs.sum(run => run.settlement.value.cost.units)
+  costs = runs.sum(run => cost_cents(run))
   payments_total = term.payments.sum(made => made.amount.units)
   prove balances.sum(each => each.shares.units) == costs by {
     members = range_list(0, balances.size)
-    divided_in_full(
-      members,
-      runs,
-      (run, i) => share_cents(run, i),
-      run => run.settlement.value.cost.units,
-    )
+    divided_in_full(members, runs, (run, i) => share_cents(run, i), run => cost_cents(run))
     prove balances.sum(each => each.shares.units) == members.sum(i => balances[i].shares.units)
   }
 
   prove balances.sum(each => each.drove.units) == costs by {
     prove every run in runs {
-      balances.sum(each => driven_cents(run, each.family)) == run.settlement.value.cost.units
+      balances.sum(each => driven_cents(run, each.family)) == cost_cents(run)
     } by {
-      counted_once(balances, run.settlement.value.driver, run.settlement.value.cost.units)
+      counted_once(balances, settlement_of(run).driver, cost_cents(run))
     }
 
     divided_in_full(
       balances,
       runs,
       (run, each) => driven_cents(run, each.family),
-      run => run.settlement.value.cost.units,
+      run => cost_cents(run),
     )
   }
 
@@ -147,16 +104,6 @@ proof fn totals_make_balances(balances: [Balance]) {
 proof fn parts_stay_within<T: Exact>(items: [T], part: fn(T) -> Int, whole: fn(T) -> Int) {
   require every item in items { 0 <= part(item) <= whole(item) }
   claim every n in 0..=items.size { 0 <= items[..n].sum(part) <= items.sum(whole) }
-}
-
-// Whether the trip has the term's usable roads, turned around if it's for a run home.
-spec fn has_usable_roads(term: Term, trip: Trip, home: Bool) -> Bool {
-  usable = term.roads.filter(road => term.can_visit(road.from) and term.can_visit(road.to))
-  trip.roads.size == usable.size and every i, road in usable { trip.roads[i] == turned(road, home) }
-}
-
-spec fn turned(road: Road, home: Bool) -> Road {
-  if home { Road { ..road, from: road.to, to: road.from } } else { road }
 }
 
 proof fn filter_keeps_road(term: Term, roads: [Road], from: Name, to: Name) {
@@ -215,7 +162,7 @@ proof fn totals_stay_within_limit(term: Term, runs: [SettledRun], member: Int, f
 
   require is_within_limit(runs, payments), every run in runs { is_shared_in_full(term, run) }
 
-  spec costs = runs.sum(run => run.settlement.value.cost.units)
+  spec costs = runs.sum(run => cost_cents(run))
   spec payments_total = payments.sum(made => made.amount.units)
   claim costs >= 0 and payments_total >= 0
   claim every n in 0..=runs.size {
@@ -228,8 +175,8 @@ proof fn totals_stay_within_limit(term: Term, runs: [SettledRun], member: Int, f
       and 0 <= payments[..n].sum(made => received_cents(made, family)) <= payments_total
   }
 
-  parts_stay_within(runs, run => share_cents(run, member), run => run.settlement.value.cost.units)
-  parts_stay_within(runs, run => driven_cents(run, family), run => run.settlement.value.cost.units)
+  parts_stay_within(runs, run => share_cents(run, member), run => cost_cents(run))
+  parts_stay_within(runs, run => driven_cents(run, family), run => cost_cents(run))
   parts_stay_within(payments, made => sent_cents(made, family), made => made.amount.units)
   parts_stay_within(payments, made => received_cents(made, family), made => made.amount.units)
 }

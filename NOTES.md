@@ -27,7 +27,8 @@ Rules 1 to 12 hold for a single trip, and for each run of a term.
    add up to those on the route.
 6. The items on my bill add up to my share, and I pay nobody else's extras.
 7. A family with nobody in the car pays nothing. Its extras are returned as waived, and aren't part
-   of the trip's cost. Every extra is either charged, or shown as waived in the report or statements.
+   of the trip's cost. Every extra is either charged, or shown as waived in the report or the
+   statements.
 8. Nobody is paid to ride, and nobody pays more than the whole trip cost.
 9. The driver's family pays a share like any other, and gets back the rest of what the trip cost.
    Given the same start and pickup order, who drove changes only who is owed.

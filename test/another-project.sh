@@ -63,8 +63,18 @@ echo Ito >> ../expected
 stet run > ../printed
 diff ../expected ../printed
 
-# The README's example runs just as it's written, and prints what it says.
-sed -n '/^```stet$/,/^```$/p' "$library/README.md" | grep -v '^```' > src/main.stet
+# The README's two programs run just as they're written, and print what they say.
+readme_program() {
+  awk -v wanted="$1" '/^```/ { inside = $0 == "```stet" && ++seen == wanted; next } inside' \
+    "$library/README.md"
+}
+
+readme_program 1 > src/main.stet
 printf 'Ito: 1.50\nBerg: 7.50\n' > ../expected
+stet run > ../printed
+diff ../expected ../printed
+
+readme_program 2 > src/main.stet
+printf 'Ito pays Diaz 1.07\nIto pays Berg 2.77\n' > ../expected
 stet run > ../printed
 diff ../expected ../printed

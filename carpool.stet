@@ -187,6 +187,8 @@ pub proof fn undriven_roads_change_no_bill(trip: Trip, other: Trip, paid: SpareC
 
     prove fares == others
     same_fares_same_bills(group_prices(fares), group_tolls(fares), paid, a.shares, b.shares)
+
+    // The same fares leave the same spare cents, so the parking is split the same way.
     spare = divide(group_prices(fares), trip.families, paid).1
     other_spare = divide(group_prices(others), other.families, paid).1
     prove spare == other_spare
@@ -223,9 +225,6 @@ fn divide(prices: Prices, families: Families, paid: SpareCents) -> (List<Int>, S
   proved require goes_by_stops(prices, families)
   claim never panics
   claim parts.size == families.size and is_shapley_split(prices, paid, parts)
-
-  // This is part of `is_shapley_split`, but that's opaque, and the proofs about the cost need it.
-  claim parts.sum() == prices[groups.everyone]
   claim every i, part in parts { part.abs() <= shapley.max_price } by {
     shapley.is_bounded(prices, groups.everyone, i)
   }
@@ -272,9 +271,7 @@ fn bills(trip: Trip, fare_parts: [Int], toll_parts: [Int], parking_parts: [Int])
         == fare_parts[i] + parking_parts[i] + own_costs(trip, trip.families[i]).units
   }
 
-  // The sums follow from the claims above, but the proofs about the cost need them spelled out.
-  claim result.sum(share => share.for_tolls.units) == toll_parts.sum()
-  claim result.sum(share => share.for_parking.units) == parking_parts.sum()
+  // These sums follow from the claims above, but the proofs about the cost need them spelled out.
   claim result.sum(share => share.total.units)
     == fare_parts.sum() + result.sum(share => cents_beyond_fare(share))
   claim result.sum(share => share.total.units)

@@ -163,6 +163,8 @@ fn cheapest_by_group(direct: [Fare], own_stops: [StopSet]) -> List<Fare> {
         or result[groups.minus(group, member)] == result[group])
   } by {
     leaving_adds_no_stop(own_stops, group, member)
+
+    // The smaller group could take the larger one's route.
     fewer_stops_cost_no_more(
       direct,
       stops_needed(own_stops, group),

@@ -122,8 +122,7 @@ Since smaller groups skip stops, give a road:
 If one is missing, the error names it. A place needs no road to itself. You may list other roads,
 which are checked like the rest, but one that no group would drive changes nobody's bill.
 
-A bill shows any parking as "Parking", and every share in the JSON has `for_parking`, even if it's
-0.
+A bill has a line for "Parking" unless it's 0, and every share in the JSON has `for_parking`.
 
 ## Settling a term with the command
 
